@@ -1,0 +1,91 @@
+// A layout says where each block lies in the region. This module reads one from text:
+//
+//     region 4096
+//     # name  offset  size
+//     trips   0       0x400
+
+pub data Block { name: Text, offset: Size, size: Size }
+
+pub fn Block.end(self) -> Int { @offset + @size }
+
+// The blocks are in order of offset, have different names, lie in the region and don't overlap.
+pub type Layout { pub readonly region_size: Size, pub readonly blocks: List<Block> }
+
+pub type Problem =
+  | no_region
+  | bad_line
+  | bad_number(Text)
+  | unprintable_name
+  | repeated_name(Text)
+  | empty_block(Text)
+  | outside_region(Text)
+  | overlap(Text, Text)
+
+pub data Invalid { line_number: Int, problem: Problem }
+
+pub fn Problem.message(self) -> Text {
+  match self {
+    :no_region => "a layout has to begin with `region SIZE`"
+    :bad_line => "expected `NAME OFFSET SIZE`"
+    :bad_number(word) => "`{word}` isn't a number from 0 to 2^56, in decimal or 0x hex"
+    :unprintable_name => "the name has an unprintable character"
+    :repeated_name(name) => "{name} is listed twice"
+    :empty_block(name) => "{name} has no bytes"
+    :outside_region(name) => "{name} runs past the end of the region"
+    :overlap(name, other) => "{name} overlaps {other}"
+  }
+}
+
+// Reads a count of bytes, in decimal or in hex after 0x.
+pub fn parse_size(word: Str) -> Size? {
+  hex_digits = word.strip_prefix("0x") else return Size.of(try word.parse_digits(10))
+  Size.of(try hex_digits.parse_digits(16))
+}
+
+fn read_size(word: Str) -> Size { parse_size(word) else fail Problem.bad_number(word) }
+
+fn read_region_size(words: [Str]) -> Size {
+  ["region", size] = words else fail Problem.no_region
+  read_size(size)
+}
+
+fn read_block(words: [Str], region_size: Size) -> Block {
+  [name, offset, size] = words else fail Problem.bad_line
+  if name.char_list().any(c => c.is_unsafe_to_print()) { fail Problem.unprintable_name }
+  block = Block { name, offset: read_size(offset), size: read_size(size) }
+  if block.size == 0 { fail Problem.empty_block(name) }
+  if block.end() > region_size { fail Problem.outside_region(name) }
+  block
+}
+
+pub fn parse(text: Str) -> Layout {
+  var region_size: Size? = none, blocks = List<Block>(), line_numbers = Map<Str, Int>()
+  for index, line in text.trim_prefix("\u{feff}").lines() {
+    line_number = index + 1
+    words = line.cut('#').0.words().list()
+    if words.is_empty() { continue }
+    {
+      if region_size is some(size) {
+        blocks.push(read_block(words, size))
+        if line_numbers.put(words[0], line_number) is not none {
+          fail Problem.repeated_name(words[0])
+        }
+      } else {
+        region_size = read_region_size(words)
+      }
+    } catch problem {
+      fail Invalid { line_number, problem }
+    }
+  }
+
+  size = region_size else fail Invalid { line_number: 1, problem: :no_region }
+  blocks.sort_by_int(block => block.offset)
+  for i in 1..blocks.size {
+    if blocks[i].offset < blocks[i - 1].end() {
+      line_number = line_numbers.get(blocks[i].name) else panic("every block came from a line")
+      fail Invalid { line_number, problem: :overlap(blocks[i].name, blocks[i - 1].name) }
+    }
+  }
+
+  Layout { region_size: size, blocks }
+}

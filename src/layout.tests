@@ -1,0 +1,56 @@
+test "reads blocks in any order, with comments, hex, CR LF and a byte-order mark" {
+  layout = parse("\u{feff}# v2\r\nregion 0x20\r\n\r\nfaults\t16 0x10 # newest first\r\ntrips 0 16")
+  expect layout.region_size == 32
+  expect layout.blocks == [
+    Block { name: "trips", offset: 0, size: 16 },
+    Block { name: "faults", offset: 16, size: 16 },
+  ]
+}
+
+expect parse("region 0").blocks.is_empty()
+expect parse("region 4\nregion 1 2").blocks == [Block { name: "region", offset: 1, size: 2 }]
+
+expect parse_size("0x100000000000000") == 1 << 56
+
+expect parse_size(each("", "0x", "-1", "+1", "1k", "0x100000000000001", "99999999999999999999"))
+  is none
+
+fn refusal(text: Str) -> (Int, Problem)? {
+  _ = parse(text) catch invalid { return (invalid.line_number, invalid.problem) }
+  none
+}
+
+test "says what's wrong with a layout, and on which line" {
+  expect refusal("") == (1, :no_region)
+  expect refusal("# v1\na 0 4") == (2, :no_region)
+  expect refusal("region big") == (1, :bad_number("big"))
+  expect refusal("region 8\nregion 8") == (2, :bad_line)
+  expect refusal("region 8\na 0 4 4") == (2, :bad_line)
+  expect refusal("region 8\na -1 4") == (2, :bad_number("-1"))
+  expect refusal("region 8\na\u{1b}[2J 0 4") == (2, :unprintable_name)
+  expect refusal("region 8\na 0 4\na 4 4") == (3, :repeated_name("a"))
+  expect refusal("region 8\na 0 0") == (2, :empty_block("a"))
+  expect refusal("region 8\na 5 4") == (2, :outside_region("a"))
+  expect refusal("region 8\nb 3 4\na 0 4") == (2, :overlap("b", "a"))
+}
+
+type Small = Int where 0 <= it <= 9
+
+test "accepts just the layouts whose blocks each have bytes of their own" (
+  places: List<(Small, Small)>,
+) {
+  var text = "region 12\n", owners = [0; 20]
+  for i, (offset, size) in places {
+    text.add("b{i} {offset} {size + 1}\n")
+    for at in offset..=offset + size { owners[at] += 1 }
+  }
+
+  fits = owners.all(count => count <= 1) and owners[12..].sum() == 0
+  expect (refusal(text) is none) == fits
+}
+
+test "damaged text is read or refused, and never panics" (position: u8, new_byte: u8) {
+  var text = copy "region 0x20 # v1\ntrips 0 16\nfaults 16 16\n".bytes
+  text[Int(position) % text.size] = new_byte
+  _ = refusal(text.utf8_lossy())
+}
