@@ -1,0 +1,136 @@
+// Runs a copy program on labeled memory, and accepts it only if it keeps every rule. This shares
+// nothing with the planner, so a mistake there can't hide itself here.
+import ./memory { Memory, Run }
+import ./migration { Migration, Move }
+import ./program { Step }
+
+pub table Flaw           | message: Str {
+  out_of_bounds          | "a step is empty, or leaves the region or the scratch allowance"
+  wrong_direction        | "a step overwrites its own source before it has read it"
+  writes_block_in_place  | "a step writes to a block that's already in place"
+  reads_free_byte        | "a step copies a byte that isn't needed"
+  overwrites_needed_byte | "a step overwrites the only copy of a byte that's needed"
+  parks_too_soon         | "a step parks bytes while a direct move could proceed"
+  misdescribed           | "a step doesn't do what its kind and its block say"
+  not_intact             | "a block doesn't end intact at its target"
+}
+
+// Only `verify` makes one of these.
+pub type Verified { pub readonly migration: Migration, pub readonly steps: List<Step> }
+
+fn is_in_bounds(migration: Migration, start: Int, size: Int) -> Bool {
+  region_end = migration.region_size
+  end = if start < region_end { region_end } else { region_end + migration.scratch_size }
+  start >= 0 and 0 < size <= end - start
+}
+
+fn has_safe_direction(step: Step) -> Bool {
+  match step.direction {
+    :forward => step.to <= step.from or step.to >= step.from + step.size
+    :backward => step.to >= step.from or step.to + step.size <= step.from
+  }
+}
+
+// Says whether a step that copies this run does what its kind and its block say.
+fn is_as_described(moves: [Move], step: Step, run: Run) -> Bool {
+  move = moves.get(step.block) else return false
+  copied = run.moved_by(step.to - step.from)
+  has_arrived = copied.shift == move.to - move.from
+    and move.to <= copied.start
+    and copied.end <= move.to + move.size
+  match step.kind {
+    :move => run.shift == 0 and has_arrived
+    :park => run.shift == 0
+    :unpark => run.shift != 0 and has_arrived
+  }
+}
+
+// Counts the target bytes that are free. Each is waiting for a byte that could move there directly.
+type Openings { targets_before: List<Int>, count: Int }
+
+fn Openings.new(moves: [Move]) -> Openings {
+  var openings = Openings { targets_before: [], count: 0 }
+  for move in moves {
+    openings.targets_before.push(openings.count)
+    openings.count += move.size
+  }
+
+  for move in moves {
+    openings.count -= openings.targets_in(moves, move.from, move.size)
+  }
+
+  openings
+}
+
+fn Openings.targets_below(self, moves: [Move], end: Int) -> Int {
+  last = moves.partition_point(move => move.to < end) - 1
+  if last < 0 {
+    0
+  } else {
+    @targets_before[last] + min(end - moves[last].to, moves[last].size)
+  }
+}
+
+fn Openings.targets_in(self, moves: [Move], start: Int, size: Int) -> Int {
+  @targets_below(moves, start + size) - @targets_below(moves, start)
+}
+
+fn Openings.record(edit self, moves: [Move], step: Step) {
+  @count += @targets_in(moves, step.from, step.size) - @targets_in(moves, step.to, step.size)
+}
+
+fn starting_memory(moves: [Move]) -> Memory {
+  var memory = Memory()
+  for move in moves {
+    run = Run { start: move.from, end: move.from + move.size, shift: 0 }
+    if not memory.place(run) { panic("a layout's blocks don't overlap") }
+  }
+
+  memory
+}
+
+// Frees `start..end`, all of which has to be labeled, and puts its labels in `runs`.
+fn lift_all(edit memory: Memory, start: Int, end: Int, edit runs: List<Run>) {
+  runs.clear()
+  var at = start
+  while at < end {
+    run = memory.lift(at, end) else fail Flaw.reads_free_byte
+    runs.push(run)
+    at = run.end
+  }
+}
+
+// A byte's label goes with it, and its old copy counts as free. So each label is on one byte only.
+fn apply(edit memory: Memory, step: Step, edit runs: List<Run>) {
+  if not has_safe_direction(step) { fail Flaw.wrong_direction }
+  lift_all(edit memory, step.from, step.from + step.size, edit runs)
+  for run in runs {
+    if not memory.place(run.moved_by(step.to - step.from)) { fail Flaw.overwrites_needed_byte }
+  }
+}
+
+fn check_targets(take memory: Memory, moves: [Move]) {
+  var runs = List<Run>()
+  for move in moves {
+    lift_all(edit memory, move.to, move.to + move.size, edit runs) catch _ { fail Flaw.not_intact }
+    if runs.any(run => run.shift != move.to - move.from) { fail Flaw.not_intact }
+  }
+}
+
+pub fn verify(take migration: Migration, take steps: List<Step>) -> Verified {
+  moves = migration.moves
+  in_place = starting_memory(moves.filter(move => move.is_in_place()))
+  var memory = starting_memory(moves), openings = Openings(moves), runs = List<Run>()
+  for step in steps {
+    if not is_in_bounds(migration, step.from, step.size) { fail Flaw.out_of_bounds }
+    if not is_in_bounds(migration, step.to, step.size) { fail Flaw.out_of_bounds }
+    if not in_place.is_free(step.to, step.to + step.size) { fail Flaw.writes_block_in_place }
+    if step.kind == :park and openings.count > 0 { fail Flaw.parks_too_soon }
+    apply(edit memory, step, edit runs)
+    if not runs.all(run => is_as_described(moves, step, run)) { fail Flaw.misdescribed }
+    openings.record(moves, step)
+  }
+
+  check_targets(memory, moves)
+  Verified { migration, steps }
+}

@@ -1,0 +1,78 @@
+import ./program { Direction, Kind }
+import ./samples { drawn }
+
+fn step(
+  kind: Kind,
+  from: Int,
+  to: Int,
+  size: Int,
+  block: Size = 0,
+  direction: Direction = :forward,
+) -> Step {
+  Step { kind, direction, from, to, size, block }
+}
+
+fn flaw(migration: Migration, steps: List<Step>) -> Flaw? {
+  _ = verify(migration, steps) catch reason { return reason }
+  none
+}
+
+const swap_steps: List<Step> = [
+  step(:park, 0, 4, 2),
+  step(:move, 2, 0, 2),
+  step(:unpark, 4, 2, 2, 1),
+]
+
+test "accepts a swap through scratch or through a gap" {
+  expect flaw(drawn("aabb", "bbaa", scratch: 2), swap_steps) is none
+  expect flaw(drawn("aabb..", "bbaa.."), swap_steps) is none
+}
+
+test "a step can't pass the allowance, or lie across the region's end" {
+  expect flaw(drawn("aabb", "bbaa", scratch: 1), swap_steps) == :out_of_bounds
+  expect flaw(drawn("aabb.", "bbaa.", scratch: 9), swap_steps) == :out_of_bounds
+  outside = each(step(:move, 1, -1, 1), step(:move, 2, 0, 1), step(:move, 1, 0, 0))
+  expect flaw(drawn(".a", "a."), [outside]) == :out_of_bounds
+}
+
+test "a copy that overlaps itself has to go the right way" {
+  up = drawn("aaa.", ".aaa")
+  expect flaw(up, [step(:move, 0, 1, 3, direction: :backward)]) is none
+  expect flaw(up, [step(:move, 0, 1, 3, direction: :forward)]) == :wrong_direction
+  down = drawn(".aaa", "aaa.")
+  expect flaw(down, [step(:move, 1, 0, 3, direction: :forward)]) is none
+  expect flaw(down, [step(:move, 1, 0, 3, direction: :backward)]) == :wrong_direction
+}
+
+test "a move has to wait for the one that obstructs it" {
+  migration = drawn("aabb.", ".aabb")
+  first = step(:move, 2, 3, 2, 1, :backward)
+  second = step(:move, 0, 1, 2, 0, :backward)
+  expect flaw(migration, [first, second]) is none
+  expect flaw(migration, [second, first]) == :overwrites_needed_byte
+  expect flaw(migration, [first]) == :not_intact
+  expect flaw(migration, [first, first]) == :reads_free_byte
+}
+
+expect flaw(drawn("ab", "ba"), []) == :not_intact
+expect flaw(drawn("ab", "ab"), []) is none
+expect flaw(drawn("ab", "ab"), [step(:move, 0, 0, 1)]) == :writes_block_in_place
+
+test "parking has to wait until not even one byte can move" {
+  migration = drawn("aabbc.", "bbaa.c", scratch: 2)
+  direct: List<Step> = [step(:move, 4, 5, 1, 2)]
+  swap: List<Step> = [step(:park, 0, 6, 2), step(:move, 2, 0, 2), step(:unpark, 6, 2, 2, 1)]
+  expect flaw(migration, direct + swap) is none
+  expect flaw(migration, swap + direct) == :parks_too_soon
+
+  one_at_a_time = [step(:park, 0, 6, 1), step(:park, 1, 7, 1)]
+  expect flaw(migration, direct + one_at_a_time) == :parks_too_soon
+}
+
+test "a step can't pass for another kind, or for another block's" {
+  var steps = swap_steps
+  (index, kind, block) =
+    each((0, Kind.move, 0), (1, Kind.unpark, 0), (2, Kind.move, 1), (1, Kind.move, 1))
+  steps[index] = Step { ..steps[index], kind, block }
+  expect flaw(drawn("aabb", "bbaa", scratch: 2), steps) == :misdescribed
+}
