@@ -3,9 +3,14 @@
 // A *piece* is a stretch of one block that hasn't reached its target, and a *hole* is a stretch of
 // a piece's target that's free. Filling a hole frees the place that its bytes came from, which may
 // open more holes. So the planner only ever follows holes, and never searches for a move.
+//
+// When the holes run out, every byte that's left lies on another one's target, so they form cycles
+// and take up just their own targets. The new layout's gaps are then free, and so is scratch.
+// Parking one stretch there opens a hole, and that hole goes round its cycles until it reaches the
+// targets of the parked bytes. So the parking space is always empty again when it's next needed.
 import sorted
-import ./migration { Migration }
-import ./program { Direction, Step }
+import ./migration { Migration, Move }
+import ./program { Direction, Kind, Step }
 
 // Pieces and holes are both named by target addresses.
 data Span { start: Int, end: Int }
@@ -13,7 +18,7 @@ data Span { start: Int, end: Int }
 fn Span.size(self) -> Int { @end - @start }
 
 // The byte that belongs at `at` is now at `at - distance`.
-data Piece { target: Span, distance: Int, block: Size }
+data Piece { target: Span, distance: Int, block: Size, is_parked: Bool = false }
 
 // Returns how much of the target has to be free for the piece to go in one copy. If the piece
 // overlaps its target, only the part that it doesn't lie on can be free, and it slides over the
@@ -31,7 +36,13 @@ type Planner {
   steps: List<Step> = [],
 }
 
+// Blocks have to move, but the region is full and there's no scratch, so any copy would lose a
+// byte.
 pub type Impossible {}
+
+fn source_of(move: Move) -> Span { Span { start: move.from, end: move.from + move.size } }
+
+fn target_of(move: Move) -> Span { Span { start: move.to, end: move.to + move.size } }
 
 // Returns the stretches of the region that none of these spans cover. They have to be in order.
 fn gaps(spans: [Span], region_size: Int) -> List<Span> {
@@ -45,11 +56,22 @@ fn gaps(spans: [Span], region_size: Int) -> List<Span> {
   found
 }
 
-fn old_gaps(migration: Migration) -> List<Span> {
-  moves = migration.moves
-  sources =
-    migration.by_source.map(i => Span { start: moves[i].from, end: moves[i].from + moves[i].size })
-  gaps(sources, migration.region_size)
+// Where bytes can be parked. Only one stretch is parked at a time, so one gap is enough.
+data Parking { widest_gap: Span, scratch: Span }
+
+fn Parking.new(migration: Migration) -> Parking {
+  region_size = migration.region_size
+  targets = migration.moves.map(move => target_of(move))
+  Parking {
+    widest_gap: gaps(targets, region_size).max_by(gap => gap.size()) else Span { start: 0, end: 0 },
+    scratch: Span { start: region_size, end: region_size + migration.scratch_size },
+  }
+}
+
+// Returns room for `size` bytes, or for as many as there can be. It spares scratch if it can.
+fn Parking.room_for(self, size: Int) -> Span {
+  space = if @widest_gap.size() >= min(size, @scratch.size()) { @widest_gap } else { @scratch }
+  Span { start: space.start, end: space.start + min(size, space.size()) }
 }
 
 fn safe_direction(from: Int, to: Int, size: Int) -> Direction {
@@ -60,11 +82,11 @@ fn Planner.new(migration: Migration) -> Planner {
   var planner = Planner {}
   for block, move in migration.moves {
     if move.is_in_place() { continue }
-    target = Span { start: move.to, end: move.to + move.size }
-    planner.add_piece(Piece { target, distance: move.to - move.from, block })
+    planner.add_piece(Piece { target: target_of(move), distance: move.to - move.from, block })
   }
 
-  for gap in old_gaps(migration) { planner.vacate(gap) }
+  sources = migration.by_source.map(index => source_of(migration.moves[index]))
+  for gap in gaps(sources, migration.region_size) { planner.vacate(gap) }
   planner
 }
 
@@ -130,7 +152,8 @@ fn Planner.fill(edit self, hole: Span) {
   from = part.start - piece.distance
   size = part.size()
   direction = safe_direction(from, part.start, size)
-  @steps.push(Step { kind: :move, direction, from, to: part.start, size, block: piece.block })
+  kind: Kind = if piece.is_parked { :unpark } else { :move }
+  @steps.push(Step { kind, direction, from, to: part.start, size, block: piece.block })
   @cut(piece, part)
 
   // If the piece slid over itself, that part of its source isn't free, but no piece wants it now.
@@ -142,9 +165,56 @@ fn Planner.fill_holes(edit self) {
   while @next_hole() is some(hole) { @fill(hole) }
 }
 
+// Parks the bytes that are in a piece's way, or as many of them as there's room for.
+fn Planner.make_room(edit self, migration: Migration, piece: Piece, parking: Parking) {
+  room = parking.room_for(piece.clearance())
+  size = room.size()
+  if size == 0 { fail Impossible {} }
+  from = if piece.distance > 0 { piece.target.end - size } else { piece.target.start }
+  @steps.push(Step {
+    kind: :park,
+    direction: :forward,
+    from,
+    to: room.start,
+    size,
+    block: piece.block,
+  })
+
+  for block in migration.sources_in(from, from + size) {
+    move = migration.moves[block]
+    distance = move.to - move.from
+    part = Span {
+      start: max(from, move.from) + distance,
+      end: min(from + size, move.from + move.size) + distance,
+    }
+
+    @cut(@piece_from(part.start) else panic("only a piece can be in a piece's way"), part)
+    @add_piece(Piece {
+      target: part,
+      distance: distance + from - room.start,
+      block,
+      is_parked: true,
+    })
+  }
+
+  @vacate(Span { start: from, end: from + size })
+}
+
 pub fn plan(migration: Migration) -> List<Step> {
   var planner = Planner(migration)
+  var widest_first = planner.pieces.values()
   planner.fill_holes()
-  if not planner.pieces.is_empty() { fail Impossible {} }
+
+  // A wide hole carries more bytes in each step, so the blocks that need the most room go first.
+  parking = Parking(migration)
+  widest_first.sort_by_int(piece => -piece.clearance())
+  for block in widest_first {
+    target = block.target
+    while planner.piece_from(target.start) is some(piece) and piece.target.start < target.end {
+      planner.make_room(migration, piece, parking)
+      planner.fill_holes()
+    }
+  }
+
   planner.steps
 }

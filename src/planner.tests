@@ -1,4 +1,6 @@
-import ./samples { drawn }
+import ./model
+import ./program
+import ./samples { drawn, random_migration }
 import ./verifier
 
 // Plans a migration, verifies the program, and returns a short line for each step.
@@ -28,4 +30,100 @@ test "a block isn't cut if waiting will clear its whole target" {
 test "blocks that obstruct each other go in pieces, if that needs no parking" {
   expect outline(drawn("aabb.", ".bbaa"))
     == ["move 1 4 1 forward", "move 2 1 2 forward", "move 0 3 1 forward"]
+}
+
+test "a cycle is broken in a gap if that's wide enough, and otherwise in the wider space" {
+  expect outline(drawn("aabb..", "bbaa..", scratch: 9))
+    == ["park 0 4 2 forward", "move 2 0 2 forward", "unpark 4 2 2 forward"]
+  expect outline(drawn("aabb.", "bbaa.", scratch: 2))
+    == ["park 0 5 2 forward", "move 2 0 2 forward", "unpark 5 2 2 forward"]
+}
+
+test "only what's in the way is parked, however much room there is" {
+  expect outline(drawn("abbbbbb", "bbbbbba", scratch: 99))
+    == ["park 0 7 1 forward", "move 1 0 6 forward", "unpark 7 6 1 forward"]
+}
+
+test "one park can carry several blocks" {
+  expect outline(drawn("abccc", "cccba", scratch: 2))
+    == ["park 0 5 2 forward", "move 2 0 3 forward", "unpark 6 3 1 forward", "unpark 5 4 1 forward"]
+}
+
+test "blocks that are larger than the room go through it a part at a time" {
+  expect outline(drawn("aaabbb", "bbbaaa", scratch: 2)) == [
+    "park 0 6 2 forward",
+    "move 3 0 2 forward",
+    "unpark 6 3 2 forward",
+    "park 2 6 1 forward",
+    "move 5 2 1 forward",
+    "unpark 6 5 1 forward",
+  ]
+}
+
+expect plan(drawn("ab", "ba")) fails Impossible {}
+
+fn expect_a_good_plan(migration: Migration) {
+  if model.is_impossible(migration) {
+    expect plan(migration) fails Impossible {}
+    return
+  }
+
+  steps = verifier.verify(migration, plan(migration)).steps
+  expect model.broken_rule(migration, steps) is none
+
+  // Each byte that has to move is copied once, or twice if it's parked.
+  moved = migration.moves.sum(move => if move.from == move.to { 0 } else { move.size })
+  parked = program.bytes_copied(steps, :park)
+  expect program.bytes_copied(steps, :unpark) == parked
+  expect program.bytes_copied(steps, :move) == moved - parked
+}
+
+// Returns every different order of the parts, joined.
+fn arrangements(parts: [Str]) -> List<Text> {
+  if parts.is_empty() { return [""] }
+  var found = List<Text>()
+  for i, part in parts {
+    for rest in arrangements(parts[..i] + parts[i + 1..]) { found.push_unique("{part}{rest}") }
+  }
+
+  found
+}
+
+test "every rearrangement of a few small blocks keeps every rule" {
+  parts = each("a bb ccc dddd", "a bb ccc . .", "aa bb ccccc .").words().list()
+  scratch = each(0, 1, 2, 4)
+  pictures = arrangements(parts)
+  for before in pictures {
+    for after in pictures { expect_a_good_plan(drawn(before, after, scratch)) }
+  }
+}
+
+test "random migrations keep every rule" (seed: Int) {
+  for round in 0..10 { expect_a_good_plan(random_migration(seed *% 10 +% round)) }
+}
+
+// Says whether the blocks could be moved whole, each after all that obstruct it.
+fn has_an_order(migration: Migration) -> Bool {
+  var left = migration.moves
+  while left.find_where(move => {
+    left.all(other => {
+      other == move or other.from >= move.to + move.size or move.to >= other.from + other.size
+    })
+  }) is some(next) {
+    _ = left.remove(next)
+  }
+
+  left.is_empty()
+}
+
+test "if no blocks obstruct each other in a cycle, each takes one copy" {
+  pictures = arrangements(["a", "bb", "cccc", ".", ".", "."])
+  for before in pictures {
+    for after in pictures {
+      migration = drawn(before, after)
+      if has_an_order(migration) {
+        expect plan(migration).size == migration.moves.count(move => move.from != move.to)
+      }
+    }
+  }
 }

@@ -1,5 +1,7 @@
+import ./model
+import ./planner
 import ./program { Direction, Kind }
-import ./samples { drawn }
+import ./samples { drawn, random_migration }
 
 fn step(
   kind: Kind,
@@ -75,4 +77,30 @@ test "a step can't pass for another kind, or for another block's" {
     each((0, Kind.move, 0), (1, Kind.unpark, 0), (2, Kind.move, 1), (1, Kind.move, 1))
   steps[index] = Step { ..steps[index], kind, block }
   expect flaw(drawn("aabb", "bbaa", scratch: 2), steps) == :misdescribed
+}
+
+type Damage = drop | repeat | hasten | reverse | shift_from(Nudge) | shift_to(Nudge) | resize(Nudge)
+type Nudge = Int where -3 <= it <= 3
+
+test "a damaged program is refused, unless it still keeps every rule" (seed: Int, damage: Damage) {
+  migration = random_migration(seed)
+  planned = planner.plan(migration) catch _ { return }
+  for at in 0..planned.size {
+    var steps = copy planned
+    match damage {
+      :drop => _ = steps.remove(at)
+      :repeat => steps.insert(at, planned[at])
+      :hasten => steps.swap(at, max(at - 1, 0))
+      :reverse => steps[at].direction = if planned[at].direction == :forward {
+        :backward
+      } else {
+        :forward
+      }
+      :shift_from(by) => steps[at].from += by
+      :shift_to(by) => steps[at].to += by
+      :resize(by) => steps[at].size += by
+    }
+
+    if flaw(migration, steps) is none { expect model.broken_rule(migration, steps) is none }
+  }
 }

@@ -1,0 +1,63 @@
+// The spec's rules, checked in the slow and obvious way: every byte has a label, and each step is
+// copied a byte at a time. This calls nothing of the planner's or the verifier's.
+import ./migration { Migration }
+import ./program { Step }
+
+// Each byte's label is the address where it started.
+fn is_lost(migration: Migration, memory: [Int]) -> Bool {
+  migration.moves.any(move => {
+    for label in move.from..move.from + move.size {
+      if not memory.has(label) { return true }
+    }
+
+    false
+  })
+}
+
+// A byte can move directly if it isn't at its target, and whatever is there isn't waiting to move.
+fn has_direct_move(migration: Migration, memory: [Int]) -> Bool {
+  var waiting = List<Int>(), targets = List<Int>()
+  for move in migration.moves {
+    for i in 0..move.size {
+      if memory[move.to + i] == move.from + i { continue }
+      waiting.push(move.from + i)
+      targets.push(move.to + i)
+    }
+  }
+
+  targets.any(at => not waiting.has(memory[at]) or memory.count(label => label == memory[at]) > 1)
+}
+
+// Returns the first rule that the program breaks.
+pub fn broken_rule(migration: Migration, steps: [Step]) -> Str? {
+  var memory = List.filled_by(migration.region_size + migration.scratch_size, at => Int(at))
+  for step in steps {
+    if step.kind == :park and has_direct_move(migration, memory) { return "parked too soon" }
+    for count in 0..step.size {
+      i = if step.direction == :forward { count } else { step.size - 1 - count }
+      (from, to) = (step.from + i, step.to + i)
+      if not (0 <= from < memory.size and 0 <= to < memory.size) { return "out of bounds" }
+      if migration.moves.any(move => move.from == move.to and move.to <= to < move.to + move.size) {
+        return "wrote a block in place"
+      }
+
+      memory[to] = memory[from]
+    }
+
+    if is_lost(migration, memory) { return "lost a byte" }
+  }
+
+  for move in migration.moves {
+    for i in 0..move.size {
+      if memory[move.to + i] != move.from + i { return "not intact" }
+    }
+  }
+
+  none
+}
+
+// With no spare byte, the first copy that changes anything destroys the only copy of a byte.
+pub fn is_impossible(migration: Migration) -> Bool {
+  migration.moves.sum(move => move.size) == migration.region_size + migration.scratch_size
+    and migration.moves.any(move => move.from != move.to)
+}
