@@ -1,0 +1,73 @@
+import ./layout
+import ./planner
+import ./program { Direction, Kind }
+import ./samples { drawn, random_migration }
+import ./verifier
+
+fn listing(migration: Migration) -> Text {
+  var bytes = List<u8>()
+  write(verifier.verify(migration, planner.plan(migration)), part => bytes.extend(part))
+  bytes.into_text() else panic("a listing is text")
+}
+
+test "lists the obstructions, the steps and the cost" {
+  expect listing(drawn("zaaabccdd.", "zbccaaa.dd", scratch: 4)) == """
+    # region 10 bytes, scratch allowance 4 bytes
+    # z stays at 0
+    # b goes from 4 to 1, obstructed by a
+    # c goes from 5 to 2, obstructed by a
+    # a goes from 1 to 4, obstructed by b, c
+    # d goes from 7 to 8
+    move   region+7   region+8   2  backward # d
+    park   region+4   scratch+0  3  forward  # makes room for a
+    move   region+1   region+4   3  forward  # a
+    unpark scratch+0  region+1   1  forward  # b
+    unpark scratch+1  region+2   2  forward  # c
+    # cost: 11 bytes in 5 steps
+    # parked: 3 bytes
+    # scratch used: 3 bytes
+    # verified on labeled memory
+
+    """
+}
+
+fn read_address(word: Str, migration: Migration) -> Int? {
+  (space, offset) = word.cut('+')
+  number = try (try offset).parse_digits(10)
+  match space {
+    "region" if number < migration.region_size => number
+    "scratch" => migration.region_size + number
+    else => none
+  }
+}
+
+fn expect_to_read_back(migration: Migration) {
+  steps = planner.plan(migration)
+  text = listing(migration)
+  lines = text.lines().filter(line => not line.starts_with("#"))
+  expect lines.size == steps.size
+
+  var cost = 0
+  for i, line in lines {
+    words = line.words().list()
+    expect Kind.from_name(words[0]) == steps[i].kind
+    expect read_address(words[1], migration) == steps[i].from
+    expect read_address(words[2], migration) == steps[i].to
+    expect words[3].to_int() == steps[i].size
+    expect Direction.from_name(words[4]) == steps[i].direction
+    expect words[5] == "#" and words.last() == migration.moves[steps[i].block].name[..]
+    cost += steps[i].size
+  }
+
+  expect text.contains("\n# cost: {cost} byte")
+}
+
+test "the printed steps are the verified ones, and the cost is their total" (seed: Int) {
+  expect_to_read_back(random_migration(seed)) catch planner.Impossible(_) {}
+}
+
+test "a long listing loses nothing between its parts" {
+  before = layout.parse("region 2000\na 0 1000\nb 1000 1000")
+  after = layout.parse("region 2000\nb 0 1000\na 1000 1000")
+  expect_to_read_back(Migration(before, after, 1))
+}
