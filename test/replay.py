@@ -1,0 +1,76 @@
+#!/usr/bin/env python3
+"""Plans large migrations with the built program, and runs what it prints on real bytes."""
+import os
+import random
+import subprocess
+
+rng = random.Random(1)
+
+
+def offsets(parts):
+    """Packs (name, size) pairs from offset 0. A part named None is a gap."""
+    placed, at = {}, 0
+    for name, size in parts:
+        if name is not None:
+            placed[name] = (at, size)
+        at += size
+    return placed, at
+
+
+def plan(old, new, scratch):
+    for path, parts in (("old", old), ("new", new)):
+        placed, region = offsets(parts)
+        with open(path, "w") as file:
+            file.write(f"region {region}\n")
+            file.writelines(f"{name} {at} {size}\n" for name, (at, size) in placed.items())
+    command = [os.environ["PROGRAM"], "old", "new", "--scratch", str(scratch)]
+    return subprocess.run(command, check=True, stdout=subprocess.PIPE, text=True).stdout.splitlines()
+
+
+def replay(old, new, scratch):
+    """Checks that every block arrives and that the cost is right. Returns the count of steps."""
+    (sources, region), (targets, _) = offsets(old), offsets(new)
+    original = rng.randbytes(region)
+    memory = {"region": bytearray(original), "scratch": bytearray(scratch)}
+    lines = plan(old, new, scratch)
+    steps = [line.split()[1:5] for line in lines if not line.startswith("#")]
+    cost = 0
+    for source, target, size, direction in steps:
+        (from_space, start), (to_space, to) = source.split("+"), target.split("+")
+        start, to, size = int(start), int(to), int(size)
+        assert start + size <= len(memory[from_space]) and to + size <= len(memory[to_space])
+        if from_space == to_space and abs(to - start) < size:
+            assert direction == ("backward" if to > start else "forward")
+        memory[to_space][to : to + size] = memory[from_space][start : start + size]
+        cost += size
+
+    for name, (to, size) in targets.items():
+        start = sources[name][0]
+        assert memory["region"][to : to + size] == original[start : start + size], name
+    assert f"# cost: {cost} bytes in {len(steps)} steps" in lines
+    return len(steps)
+
+
+def blocks(count, longest):
+    return [(f"b{i}", rng.randint(1, longest)) for i in range(count)]
+
+
+# A full region of about 16 MB, shuffled.
+old = blocks(200, 160_000)
+replay(old, rng.sample(old, len(old)), 4096)
+
+# Every block slides up by one byte, so each waits for the next.
+old = blocks(200_000, 40)
+assert replay(old + [(None, 1)], [(None, 1)] + old, 0) == len(old)
+
+# Many small cycles.
+old = [(f"b{i}", 16) for i in range(100_000)]
+assert replay(old, old[::-1], 16) == len(old) // 2 * 3
+
+# One free byte, which every other byte has to pass through.
+a, b = ("a", 100_000), ("b", 150_001)
+replay([a, b, (None, 1)], [b, a, (None, 1)], 0)
+
+# The largest region there can be.
+a, b = ("a", 4096), ("b", 2**56 - 4096)
+assert f"# cost: {2**56 + 4096} bytes in 3 steps" in plan([a, b], [b, a], 2**56)
