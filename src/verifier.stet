@@ -45,38 +45,43 @@ fn is_as_described(moves: [Move], step: Step, run: Run) -> Bool {
   }
 }
 
+// Targets that lie end to end, and how many target bytes come before them. A nearly full region has
+// few of these, so they're quicker to search than the moves are.
+data Stretch { start: Int, end: Int, bytes_before: Int }
+
 // Counts the target bytes that are free. Each is waiting for a byte that could move there directly.
-type Openings { targets_before: List<Int>, count: Int }
+type Openings { stretches: List<Stretch>, count: Int }
 
 fn Openings.new(moves: [Move]) -> Openings {
-  var openings = Openings { targets_before: [], count: 0 }
+  var stretches = List<Stretch>(), total = 0
   for move in moves {
-    openings.targets_before.push(openings.count)
-    openings.count += move.size
+    end = move.to + move.size
+    if edit stretches.last() is some(last) and last.end == move.to {
+      last.end = end
+    } else {
+      stretches.push(Stretch { start: move.to, end, bytes_before: total })
+    }
+
+    total += move.size
   }
 
-  for move in moves {
-    openings.count -= openings.targets_in(moves, move.from, move.size)
-  }
-
+  var openings = Openings { stretches, count: total }
+  for move in moves { openings.count -= openings.targets_in(move.from, move.size) }
   openings
 }
 
-fn Openings.targets_below(self, moves: [Move], end: Int) -> Int {
-  last = moves.partition_point(move => move.to < end) - 1
-  if last < 0 {
-    0
-  } else {
-    @targets_before[last] + min(end - moves[last].to, moves[last].size)
-  }
+fn Openings.targets_below(self, end: Int) -> Int {
+  below = @stretches.partition_point(stretch => stretch.start < end)
+  last = @stretches[..below].last() else return 0
+  last.bytes_before + min(end, last.end) - last.start
 }
 
-fn Openings.targets_in(self, moves: [Move], start: Int, size: Int) -> Int {
-  @targets_below(moves, start + size) - @targets_below(moves, start)
+fn Openings.targets_in(self, start: Int, size: Int) -> Int {
+  @targets_below(start + size) - @targets_below(start)
 }
 
-fn Openings.record(edit self, moves: [Move], step: Step) {
-  @count += @targets_in(moves, step.from, step.size) - @targets_in(moves, step.to, step.size)
+fn Openings.record(edit self, step: Step) {
+  @count += @targets_in(step.from, step.size) - @targets_in(step.to, step.size)
 }
 
 fn starting_memory(moves: [Move]) -> Memory {
@@ -128,7 +133,7 @@ pub fn verify(take migration: Migration, take steps: List<Step>) -> Verified {
     if step.kind == :park and openings.count > 0 { fail Flaw.parks_too_soon }
     apply(edit memory, step, edit runs)
     if not runs.all(run => is_as_described(moves, step, run)) { fail Flaw.misdescribed }
-    openings.record(moves, step)
+    openings.record(step)
   }
 
   check_targets(memory, moves)
