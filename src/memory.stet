@@ -5,21 +5,56 @@ import sorted
 // The byte at each address `at` in `start..end` started at `at - shift`.
 pub data Run { start: Int, end: Int, shift: Int }
 
+pub spec fn Run.covers(self, at: Int) -> Bool { @start <= at < @end }
+
 pub fn Run.moved_by(self, distance: Int) -> Run {
   Run { start: @start + distance, end: @end + distance, shift: @shift + distance }
 }
 
-pub type Memory { runs: sorted.SortedMap<Int, Run> }  // By start. They don't overlap.
+pub type Memory { runs: sorted.SortedMap<Int, Run> }
+  claim @runs.is_valid()
+  claim every entry in @runs.entries() { entry.key == entry.value.start < entry.value.end }
+  claim every low in @runs.entries() {
+    every high in @runs.entries() {
+      if low.key < high.key { low.value.end <= high.key }
+    }
+  }
 
-pub fn Memory.new() -> Memory { Memory { runs: sorted.SortedMap.new() } }
+// The byte at `at` is needed, and it started at `at - shift`.
+pub spec fn Memory.has(self, at: Int, shift: Int) -> Bool {
+  any entry in @runs.entries() { entry.value.covers(at) and entry.value.shift == shift }
+}
+
+pub fn Memory.new() -> Memory {
+  claim every at: Int, shift: Int { not result.has(at, shift) }
+
+  Memory { runs: sorted.SortedMap.new() }
+}
 
 fn Memory.last_run_before(self, end: Int) -> Run? {
+  claim if result is some(run) {
+    run.start < end and @runs.entries().has(sorted.Entry { key: run.start, value: run })
+  }
+
+  claim every entry in @runs.entries() {
+    if entry.key < end { result is some(run) and entry.key <= run.start }
+  }
+
   var earlier = @runs.iter().less_than(end).descending()
   (try earlier.next()).value
 }
 
 pub fn Memory.is_free(self, start: Int, end: Int) -> Bool {
   require start < end
+  claim if result {
+    every entry in @runs.entries() { entry.value.end <= start or end <= entry.key }
+  }
+
+  claim if result {
+    every at: Int, shift: Int {
+      if start <= at < end { not @has(at, shift) }
+    }
+  }
 
   run = @last_run_before(end) else return true
   run.end <= start
@@ -28,6 +63,11 @@ pub fn Memory.is_free(self, start: Int, end: Int) -> Bool {
 // Labels the run's bytes. Returns false, and changes nothing, unless they were all free.
 pub fn Memory.place(edit self, run: Run) -> Bool {
   require run.start < run.end
+  claim if result {
+    every at: Int, shift: Int {
+      @has(at, shift) == if run.covers(at) { shift == run.shift } else { (old self).has(at, shift) }
+    }
+  }
 
   if not @is_free(run.start, run.end) { return false }
   _ = @runs.put(run.start, run)
@@ -38,6 +78,14 @@ pub fn Memory.place(edit self, run: Run) -> Bool {
 // Returns none if the byte at `start` is free already.
 pub fn Memory.lift(edit self, start: Int, end: Int) -> Run? {
   require start < end
+  claim if result is some(run) { run.start == start < run.end <= end }
+  claim if result is some(run) {
+    every at in start..run.end { (old self).has(at, run.shift) }
+  }
+
+  claim every at: Int, shift: Int {
+    if @has(at, shift) { (old self).has(at, shift) }
+  }
 
   run = try @last_run_before(start + 1)
   if run.end <= start { return none }

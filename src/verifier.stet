@@ -2,7 +2,7 @@
 // nothing with the planner, so a mistake there can't hide itself here.
 import ./memory { Memory, Run }
 import ./migration { Migration, Move }
-import ./program { Step }
+import ./program { Step, origin }
 
 pub table Flaw           | message: Str {
   out_of_bounds          | "a step is empty, or leaves the region or the scratch allowance"
@@ -17,6 +17,36 @@ pub table Flaw           | message: Str {
 
 // Only `verify` makes one of these.
 pub type Verified { pub readonly migration: Migration, pub readonly steps: List<Step> }
+  claim every move in @migration.moves { ends_intact(move, @steps) }
+  claim every step in @steps { spares_blocks_in_place(step, @migration.moves) }
+  claim every step in @steps { stays_inside(step, @migration) }
+
+spec fn ends_intact(move: Move, steps: [Step]) -> Bool {
+  every at in move.to..move.to + move.size { origin(steps, at) == at - move.to + move.from }
+}
+
+spec fn spares_blocks_in_place(step: Step, moves: [Move]) -> Bool {
+  every move in moves {
+    if move.from == move.to {
+      every at in move.to..move.to + move.size { not (step.to <= at < step.to + step.size) }
+    }
+  }
+}
+
+spec fn stays_inside(step: Step, migration: Migration) -> Bool {
+  scratch = migration.region_size
+  every start in [step.from, step.to] {
+    (0 <= start and start + step.size <= scratch)
+      or (scratch <= start and start + step.size <= scratch + migration.scratch_size)
+  }
+}
+
+// Every label is true of the byte that the steps really leave there.
+spec fn is_labeled_truly(memory: Memory, steps: [Step]) -> Bool {
+  every at: Int, shift: Int {
+    if memory.has(at, shift) { origin(steps, at) == at - shift }
+  }
+}
 
 fn is_in_bounds(migration: Migration, start: Int, size: Int) -> Bool {
   region_end = migration.region_size
@@ -28,6 +58,20 @@ fn has_safe_direction(step: Step) -> Bool {
   match step.direction {
     :forward => step.to <= step.from or step.to >= step.from + step.size
     :backward => step.to >= step.from or step.to + step.size <= step.from
+  }
+}
+
+// In a safe direction, copying a byte at a time is the same as copying them all at once.
+proof fn copies_as_one(step: Step, count: Int, at: Int) {
+  require has_safe_direction(step), 0 <= count <= step.size
+
+  spec first = if step.direction == :forward { step.to } else { step.to + step.size - count }
+  claim step.source_of(count, at)
+    == if first <= at < first + count { at - step.to + step.from } else { at }
+
+  if count > 0 {
+    offset = if step.direction == :forward { count - 1 } else { step.size - count }
+    copies_as_one(step, count - 1, if at == step.to + offset { step.from + offset } else { at })
   }
 }
 
@@ -85,6 +129,14 @@ fn Openings.record(edit self, step: Step) {
 }
 
 fn starting_memory(moves: [Move]) -> Memory {
+  claim every at: Int, shift: Int {
+    if result.has(at, shift) { shift == 0 }
+  }
+
+  claim every move in moves {
+    every at in move.from..move.from + move.size { result.has(at, 0) }
+  }
+
   var memory = Memory()
   for move in moves {
     run = Run { start: move.from, end: move.from + move.size, shift: 0 }
@@ -96,25 +148,73 @@ fn starting_memory(moves: [Move]) -> Memory {
 
 // Frees `start..end`, all of which has to be labeled, and puts its labels in `runs`.
 fn lift_all(edit memory: Memory, start: Int, end: Int, edit runs: List<Run>) {
+  claim every at: Int, shift: Int {
+    if memory.has(at, shift) { (old memory).has(at, shift) }
+  }
+
+  claim every run in runs { start <= run.start and run.end <= end }
+  claim every run in runs {
+    every at in run.start..run.end { (old memory).has(at, run.shift) }
+  }
+
+  claim if succeeds {
+    every at in start..end {
+      any run in runs { run.covers(at) }
+    }
+  }
+
   runs.clear()
-  var at = start
-  while at < end {
-    run = memory.lift(at, end) else fail Flaw.reads_free_byte
+  var next = start
+  while next < end {
+    run = memory.lift(next, end) else fail Flaw.reads_free_byte
     runs.push(run)
-    at = run.end
+    next = run.end
   }
 }
 
 // A byte's label goes with it, and its old copy counts as free. So each label is on one byte only.
 fn apply(edit memory: Memory, step: Step, edit runs: List<Run>) {
+  require step.size > 0
+  claim if succeeds {
+    every at: Int, shift: Int {
+      if memory.has(at, shift) {
+        (old memory).has(step.source_of(step.size, at), shift - at + step.source_of(step.size, at))
+      }
+    }
+  }
+
   if not has_safe_direction(step) { fail Flaw.wrong_direction }
   lift_all(edit memory, step.from, step.from + step.size, edit runs)
-  for run in runs {
-    if not memory.place(run.moved_by(step.to - step.from)) { fail Flaw.overwrites_needed_byte }
+  distance = step.to - step.from
+  for placed, run in runs {
+    invariant every at: Int, shift: Int {
+      if memory.has(at, shift) {
+        if runs[..placed].any(done => done.covers(at - distance)) {
+          (old memory).has(at - distance, shift - distance)
+        } else {
+          (old memory).has(at, shift)
+        }
+      }
+    }
+
+    if not memory.place(run.moved_by(distance)) { fail Flaw.overwrites_needed_byte }
+  }
+
+  prove every at: Int {
+    step.source_of(step.size, at)
+      == if step.to <= at < step.to + step.size { at - distance } else { at }
+  } by {
+    copies_as_one(step, step.size, at)
   }
 }
 
-fn check_targets(take memory: Memory, moves: [Move]) {
+fn check_targets(edit memory: Memory, moves: [Move]) {
+  claim if succeeds {
+    every move in moves {
+      every at in move.to..move.to + move.size { (old memory).has(at, move.to - move.from) }
+    }
+  }
+
   var runs = List<Run>()
   for move in moves {
     lift_all(edit memory, move.to, move.to + move.size, edit runs) catch _ { fail Flaw.not_intact }
@@ -123,10 +223,16 @@ fn check_targets(take memory: Memory, moves: [Move]) {
 }
 
 pub fn verify(take migration: Migration, take steps: List<Step>) -> Verified {
+  claim if succeeds {
+    identical(result.migration, old migration) and result.steps == old steps
+  }
+
   moves = migration.moves
   in_place = starting_memory(moves.filter(move => move.is_in_place()))
   var memory = starting_memory(moves), openings = Openings(moves), runs = List<Run>()
-  for step in steps {
+  for done, step in steps {
+    invariant is_labeled_truly(memory, steps[..done])
+
     if not is_in_bounds(migration, step.from, step.size) { fail Flaw.out_of_bounds }
     if not is_in_bounds(migration, step.to, step.size) { fail Flaw.out_of_bounds }
     if not in_place.is_free(step.to, step.to + step.size) { fail Flaw.writes_block_in_place }
@@ -136,6 +242,6 @@ pub fn verify(take migration: Migration, take steps: List<Step>) -> Verified {
     openings.record(step)
   }
 
-  check_targets(memory, moves)
+  check_targets(edit memory, moves)
   Verified { migration, steps }
 }
