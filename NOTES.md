@@ -18,3 +18,10 @@
 5. Every step stays inside the region and the scratch allowance.
 6. The printed program is the one that was verified, and its printed cost is the bytes that it copies.
 7. A move is called impossible only if no program of copies could make it.
+
+## Other rules
+- If no blocks obstruct each other in a cycle, each block that moves takes exactly one copy.
+- A park takes all that's in one piece's way, or as much of it as fits. Parking one byte for each
+  cycle would cost fewer bytes, but could take a step for every byte.
+- Bytes are parked in the new layout's widest gap, unless scratch would hold more of them.
+- The same layouts and allowance always give the same program.

@@ -127,3 +127,16 @@ test "if no blocks obstruct each other in a cycle, each takes one copy" {
     }
   }
 }
+
+fn magnified(picture: Str) -> Text { picture.char_list().map(c => "{c}".repeat(8)).join("") }
+
+test "blocks that are aligned move in aligned steps" {
+  pictures = arrangements(["a", "bb", "ccccc", "."])
+  scratch = each(0, 16)
+  for before in pictures {
+    for after in pictures {
+      steps = plan(drawn(magnified(before), magnified(after), scratch))
+      expect steps.all(step => step.from % 8 == 0 and step.to % 8 == 0 and step.size % 8 == 0)
+    }
+  }
+}
