@@ -60,6 +60,11 @@ fn add_step(edit out: Text, migration: Migration, step: Step, digits: Int) {
 
 // Returns how much of scratch the steps need, counting from its start.
 fn scratch_used(steps: [Step], region_size: Int) -> Int {
+  // No step writes beyond that much, and no less would do.
+  claim every step in steps { step.to + step.size <= region_size + result }
+  claim result >= 0
+  claim result == 0 or any step in steps { step.to + step.size == region_size + result }
+
   var end = region_size
   for step in steps { end = max(end, step.to + step.size) }
   end - region_size

@@ -31,6 +31,16 @@ test "lists the obstructions, the steps and the cost" {
     """
 }
 
+test "the scratch used is the most that's ever needed, though the last park is smaller" {
+  text = listing(drawn("aaabbb", "bbbaaa", scratch: 2))
+  expect text.contains("\n# parked: 3 bytes\n# scratch used: 2 bytes\n")
+}
+
+test "bytes that are parked in a gap use no scratch" {
+  text = listing(drawn("aabb..", "bbaa..", scratch: 9))
+  expect text.contains("\n# parked: 2 bytes\n# scratch used: 0 bytes\n")
+}
+
 fn read_address(word: Str, migration: Migration) -> Int? {
   (space, offset) = word.cut('+')
   number = try (try offset).parse_digits(10)
@@ -47,7 +57,7 @@ fn expect_to_read_back(migration: Migration) {
   lines = text.lines().filter(line => not line.starts_with("#"))
   expect lines.size == steps.size
 
-  var cost = 0
+  var cost = 0, parked = 0, scratch_written = Set<Int>()
   for i, line in lines {
     words = line.words().list()
     expect Kind.from_name(words[0]) == steps[i].kind
@@ -56,13 +66,20 @@ fn expect_to_read_back(migration: Migration) {
     expect words[3].to_int() == steps[i].size
     expect Direction.from_name(words[4]) == steps[i].direction
     expect words[5] == "#" and words.last() == migration.moves[steps[i].block].name[..]
-    cost += steps[i].size
+    for at in steps[i].to..steps[i].to + steps[i].size {
+      cost += 1
+      if words[0] == "park" { parked += 1 }
+      if words[2].starts_with("scratch") { scratch_written.add(at) }
+    }
   }
 
   expect text.contains("\n# cost: {cost} byte")
+  expect text.contains(" in {lines.size} step")
+  expect text.contains("\n# parked: {parked} byte")
+  expect text.contains("\n# scratch used: {scratch_written.size} byte")
 }
 
-test "the printed steps are the verified ones, and the cost is their total" (seed: Int) {
+test "the printed steps are the verified ones, and the summary adds them up" (seed: Int) {
   expect_to_read_back(random_migration(seed)) catch planner.Impossible(_) {}
 }
 

@@ -28,13 +28,13 @@ def plan(old, new, scratch):
 
 
 def replay(old, new, scratch):
-    """Checks that every block arrives and that the cost is right. Returns the count of steps."""
+    """Checks that every block arrives and that the summary is right. Returns the count of steps."""
     (sources, region), (targets, _) = offsets(old), offsets(new)
     original = rng.randbytes(region)
     memory = {"region": bytearray(original), "scratch": bytearray(scratch)}
     lines = plan(old, new, scratch)
     steps = [line.split()[1:5] for line in lines if not line.startswith("#")]
-    cost = 0
+    cost = scratch_used = 0
     for source, target, size, direction in steps:
         (from_space, start), (to_space, to) = source.split("+"), target.split("+")
         start, to, size = int(start), int(to), int(size)
@@ -43,11 +43,14 @@ def replay(old, new, scratch):
             assert direction == ("backward" if to > start else "forward")
         memory[to_space][to : to + size] = memory[from_space][start : start + size]
         cost += size
+        if to_space == "scratch":
+            scratch_used = max(scratch_used, to + size)
 
     for name, (to, size) in targets.items():
         start = sources[name][0]
         assert memory["region"][to : to + size] == original[start : start + size], name
     assert f"# cost: {cost} bytes in {len(steps)} steps" in lines
+    assert lines[-2].startswith(f"# scratch used: {scratch_used} byte")
     return len(steps)
 
 
