@@ -61,3 +61,14 @@ pub fn is_impossible(migration: Migration) -> Bool {
   migration.moves.sum(move => move.size) == migration.region_size + migration.scratch_size
     and migration.moves.any(move => move.from != move.to)
 }
+
+// Returns, for each address, how many bytes in a row from there are in no block's target.
+pub fn gap_sizes(migration: Migration) -> List<Int> {
+  var sizes = List.filled(migration.region_size + 1, 0)
+  for at in reverse 0..migration.region_size {
+    is_target = migration.moves.any(move => move.to <= at < move.to + move.size)
+    if not is_target { sizes[at] = sizes[at + 1] + 1 }
+  }
+
+  sizes
+}

@@ -39,6 +39,16 @@ test "a cycle is broken in a gap if that's wide enough, and otherwise in the wid
     == ["park 0 5 2 forward", "move 2 0 2 forward", "unpark 5 2 2 forward"]
 }
 
+test "bytes are parked in the widest gap, wherever it is" {
+  expect outline(drawn("...aabb.c..", "...bbaa.c.."))[0] == "park 3 0 2 forward"
+  expect outline(drawn("..c...aabb.", "..c...bbaa."))[0] == "park 6 3 2 forward"
+  expect outline(drawn(".aabb..c...", ".bbaa..c..."))[0] == "park 1 8 2 forward"
+}
+
+test "scratch is spared if it would hold no more than the gap" {
+  expect outline(drawn("aabb.", "bbaa.", scratch: 1))[0] == "park 0 4 1 forward"
+}
+
 test "only what's in the way is parked, however much room there is" {
   expect outline(drawn("abbbbbb", "bbbbbba", scratch: 99))
     == ["park 0 7 1 forward", "move 1 0 6 forward", "unpark 7 6 1 forward"]
@@ -62,6 +72,15 @@ test "blocks that are larger than the room go through it a part at a time" {
 
 expect plan(drawn("ab", "ba")) fails Impossible {}
 
+fn expect_to_park_in_the_best_place(migration: Migration, park: Step) {
+  widest = model.gap_sizes(migration).max() else 0
+  if park.to < migration.region_size {
+    expect model.gap_sizes(migration)[park.to] == widest
+  } else {
+    expect park.size > widest
+  }
+}
+
 fn expect_a_good_plan(migration: Migration) {
   if model.is_impossible(migration) {
     expect plan(migration) fails Impossible {}
@@ -70,6 +89,9 @@ fn expect_a_good_plan(migration: Migration) {
 
   steps = verifier.verify(migration, plan(migration)).steps
   expect model.broken_rule(migration, steps) is none
+  for step in steps {
+    if step.kind == :park { expect_to_park_in_the_best_place(migration, step) }
+  }
 
   // Each byte that has to move is copied once, or twice if it's parked.
   moved = migration.moves.sum(move => if move.from == move.to { 0 } else { move.size })
