@@ -8,8 +8,23 @@ pub data Block { name: Text, offset: Size, size: Size }
 
 pub fn Block.end(self) -> Int { @offset + @size }
 
-// The blocks are in order of offset, have different names, lie in the region and don't overlap.
 pub type Layout { pub readonly region_size: Size, pub readonly blocks: List<Block> }
+  claim every block in @blocks { block.size > 0 and block.offset + block.size <= @region_size }
+  claim lie_in_order(@blocks)
+  claim have_different_names(@blocks)
+
+// Each block ends before any later one starts, so none overlap.
+pub spec fn lie_in_order(blocks: [Block]) -> Bool {
+  every j in 0..blocks.size {
+    every i in 0..j { blocks[i].offset + blocks[i].size <= blocks[j].offset }
+  }
+}
+
+pub spec fn have_different_names(blocks: [Block]) -> Bool {
+  every j in 0..blocks.size {
+    every i in 0..j { blocks[i].name != blocks[j].name }
+  }
+}
 
 pub type Problem =
   | no_region
@@ -61,6 +76,12 @@ fn read_block(words: [Str], region_size: Size) -> Block {
 pub fn parse(text: Str) -> Layout {
   var region_size: Size? = none, blocks = List<Block>(), line_numbers = Map<Str, Int>()
   for index, line in text.trim_prefix("\u{feff}").lines() {
+    invariant every block in blocks { line_numbers.has(block.name) }
+    invariant have_different_names(blocks)
+    invariant every block in blocks {
+      region_size is some(size) and block.size > 0 and block.offset + block.size <= size
+    }
+
     line_number = index + 1
     words = line.cut('#').0.words().list()
     if words.is_empty() { continue }
@@ -81,6 +102,8 @@ pub fn parse(text: Str) -> Layout {
   size = region_size else fail Invalid { line_number: 1, problem: :no_region }
   blocks.sort_by_int(block => block.offset)
   for i in 1..blocks.size {
+    invariant lie_in_order(blocks.first_items(i))
+
     if blocks[i].offset < blocks[i - 1].end() {
       line_number = line_numbers.get(blocks[i].name) else panic("every block came from a line")
       fail Invalid { line_number, problem: :overlap(blocks[i].name, blocks[i - 1].name) }
