@@ -51,8 +51,43 @@ pub fn Problem.message(self) -> Text {
   }
 }
 
+// What a layout's text means. Its entries are the words of each line that has any before a `#`.
+spec fn entries_in(lines: [Str]) -> [List<List<u8>>] {
+  lines.map(line => line.cut('#').0.word_list()).filter(words => words.size > 0)
+}
+
+pub spec fn spells(word: [u8], number: Int) -> Bool {
+  number == if word.starts_with("0x") { word[2..].parse_digits(16) } else { word.parse_digits(10) }
+}
+
+spec fn gives_region(entry: [List<u8>], size: Int) -> Bool {
+  entry.size == 2 and entry[0] == "region" and spells(entry[1], size)
+}
+
+spec fn gives_block(entry: [List<u8>], block: Block) -> Bool {
+  entry.size == 3
+    and entry[0] == block.name
+    and spells(entry[1], block.offset)
+    and spells(entry[2], block.size)
+}
+
+// The first entry gives the region's size, and the others give the blocks, each once.
+pub spec fn Layout.is_given_by(self, text: Str) -> Bool {
+  entries = entries_in(text.lines())
+  entries.size == @blocks.size + 1
+    and gives_region(entries[0], @region_size)
+    and (every entry in entries[1..] {
+      any block in @blocks { gives_block(entry, block) }
+    })
+    and (every block in @blocks {
+      any entry in entries[1..] { gives_block(entry, block) }
+    })
+}
+
 // Reads a count of bytes, in decimal or in hex after 0x.
 pub fn parse_size(word: Str) -> Size? {
+  claim if result is some(size) { spells(word, size) }
+
   hex_digits = word.strip_prefix("0x") else return Size.of(try word.parse_digits(10))
   Size.of(try hex_digits.parse_digits(16))
 }
@@ -74,8 +109,20 @@ fn read_block(words: [Str], region_size: Size) -> Block {
 }
 
 pub fn parse(text: Str) -> Layout {
+  claim if succeeds { result.is_given_by(text) }
+
+  lines = text.lines()
   var region_size: Size? = none, blocks = List<Block>(), line_numbers = Map<Str, Int>()
-  for index, line in text.trim_prefix("\u{feff}").lines() {
+  for index, line in lines {
+    spec entries = entries_in(lines[..index])
+
+    invariant if region_size is some(size) {
+      entries.size == blocks.size + 1 and gives_region(entries[0], size)
+    } else {
+      entries.size == 0 and blocks.size == 0
+    }
+
+    invariant every i, block in blocks { gives_block(entries[i + 1], block) }
     invariant every block in blocks { line_numbers.has(block.name) }
     invariant have_different_names(blocks)
     invariant every block in blocks {
