@@ -1,5 +1,5 @@
 // A migration pairs each block's old place with its new one, and knows which moves obstruct which.
-import ./layout { Layout }
+import ./layout { Block, Layout }
 
 pub data Move { name: Text, from: Size, to: Size, size: Size }
 
@@ -10,6 +10,55 @@ pub type Migration {
   pub readonly scratch_size: Size,
   pub readonly moves: List<Move>,      // One for each block, in order of target.
   pub readonly by_source: List<Size>,  // The indexes of the moves, in order of source.
+}
+  claim every move in @moves {
+    move.size > 0 and max(move.from, move.to) + move.size <= @region_size
+  }
+  claim targets_lie_in_order(@moves)
+  claim sources_lie_apart(@moves)
+
+pub spec fn targets_lie_in_order(moves: [Move]) -> Bool {
+  every j in 0..moves.size {
+    every i in 0..j { moves[i].to + moves[i].size <= moves[j].to }
+  }
+}
+
+pub spec fn sources_lie_apart(moves: [Move]) -> Bool {
+  every j in 0..moves.size {
+    every i in 0..j {
+      moves[i].from + moves[i].size <= moves[j].from
+        or moves[j].from + moves[j].size <= moves[i].from
+    }
+  }
+}
+
+spec fn Move.starts_as(self, block: Block) -> Bool {
+  @name == block.name and @from == block.offset and @size == block.size
+}
+
+spec fn Move.ends_as(self, block: Block) -> Bool {
+  @name == block.name and @to == block.offset and @size == block.size
+}
+
+// The moves are the blocks of both layouts, each once, with its own offsets and size.
+pub spec fn Migration.goes_between(self, before: Layout, after: Layout) -> Bool {
+  before.region_size == @region_size
+    and after.region_size == @region_size
+    and after.blocks.size == @moves.size
+    and (every i, move in @moves { move.ends_as(after.blocks[i]) })
+    and (every move in @moves {
+      any block in before.blocks { move.starts_as(block) }
+    })
+    and (every block in before.blocks {
+      any move in @moves { move.starts_as(block) }
+    })
+}
+
+// Each of these blocks is in `others` too, with the same size.
+spec fn are_all_in(blocks: [Block], others: [Block]) -> Bool {
+  every block in blocks {
+    any other in others { other.name == block.name and other.size == block.size }
+  }
 }
 
 pub type Mismatch =
@@ -28,15 +77,46 @@ pub fn Mismatch.message(self) -> Text {
 }
 
 pub fn Migration.new(before: Layout, after: Layout, scratch_size: Size) -> Migration {
+  claim if succeeds {
+    result.goes_between(before, after) and result.scratch_size == scratch_size
+  }
+
+  claim succeeds
+    == (before.region_size == after.region_size
+      and are_all_in(before.blocks, after.blocks)
+      and are_all_in(after.blocks, before.blocks))
+
   if before.region_size != after.region_size {
     fail Mismatch.regions(before.region_size, after.region_size)
   }
 
   var indexes = Map<Str, Size>()
-  for index, block in after.blocks { indexes[block.name] = index }
+  for index, block in after.blocks {
+    invariant every i in 0..index { indexes.get(after.blocks[i].name) == i }
+    invariant every name, i in indexes { i < index and after.blocks[i].name == name }
+
+    indexes[block.name] = index
+  }
 
   var sources = List<Size?>.filled(after.blocks.size, none), by_source = List<Size>()
-  for block in before.blocks {
+  for paired, block in before.blocks {
+    invariant sources.size == after.blocks.size
+    invariant every i, source in sources {
+      if source is some(from) {
+        any was in before.blocks[..paired] {
+          was.name == after.blocks[i].name
+            and was.size == after.blocks[i].size
+            and was.offset == from
+        }
+      }
+    }
+
+    invariant every was in before.blocks[..paired] {
+      indexes.get(was.name) is some(i)
+        and sources[i] == was.offset
+        and after.blocks[i].size == was.size
+    }
+
     index = indexes.get(block.name) else fail Mismatch.only_in_old(block.name)
     new_size = after.blocks[index].size
     if new_size != block.size { fail Mismatch.sizes(block.name, block.size, new_size) }
@@ -46,6 +126,9 @@ pub fn Migration.new(before: Layout, after: Layout, scratch_size: Size) -> Migra
 
   var moves = List<Move>()
   for index, block in after.blocks {
+    invariant moves.size == index
+    invariant every i, move in moves { move.ends_as(after.blocks[i]) and sources[i] == move.from }
+
     from = sources[index] else fail Mismatch.only_in_new(block.name)
     moves.push(Move { name: block.name, from, to: block.offset, size: block.size })
   }
