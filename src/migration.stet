@@ -16,6 +16,7 @@ pub type Migration {
   }
   claim targets_lie_in_order(@moves)
   claim sources_lie_apart(@moves)
+  claim lists_by_source(@by_source, @moves)
 
 pub spec fn targets_lie_in_order(moves: [Move]) -> Bool {
   every j in 0..moves.size {
@@ -31,6 +32,20 @@ pub spec fn sources_lie_apart(moves: [Move]) -> Bool {
     }
   }
 }
+
+spec fn lists_by_source(indexes: [Size], moves: [Move]) -> Bool {
+  (every index in indexes { index < moves.size })
+    and (every index in 0..moves.size {
+      any listed in indexes { listed == index }
+    })
+    and every j in 0..indexes.size {
+      every i in 0..j {
+        moves[indexes[i]].from + moves[indexes[i]].size <= moves[indexes[j]].from
+      }
+    }
+}
+
+spec fn Move.starts_in(self, start: Int, end: Int) -> Bool { start < @from + @size and @from < end }
 
 spec fn Move.starts_as(self, block: Block) -> Bool {
   @name == block.name and @from == block.offset and @size == block.size
@@ -101,6 +116,8 @@ pub fn Migration.new(before: Layout, after: Layout, scratch_size: Size) -> Migra
   var sources = List<Size?>.filled(after.blocks.size, none), by_source = List<Size>()
   for paired, block in before.blocks {
     invariant sources.size == after.blocks.size
+    invariant by_source.size == paired
+    invariant every k, i in by_source { indexes.get(before.blocks[k].name) == i }
     invariant every i, source in sources {
       if source is some(from) {
         any was in before.blocks[..paired] {
@@ -138,6 +155,10 @@ pub fn Migration.new(before: Layout, after: Layout, scratch_size: Size) -> Migra
 
 // Returns the indexes of the moves whose blocks start out with a byte in `start..end`.
 pub fn Migration.sources_in(self, start: Int, end: Int) -> [Size] {
+  claim every index: Size {
+    result.has(index) == (index < @moves.size and @moves[index].starts_in(start, end))
+  }
+
   first = @by_source.partition_point(i => @moves[i].from + @moves[i].size <= start)
   count = @by_source[first..].partition_point(i => @moves[i].from < end)
   @by_source[first..first + count]
@@ -145,6 +166,15 @@ pub fn Migration.sources_in(self, start: Int, end: Int) -> [Size] {
 
 // Returns the indexes of the other moves whose blocks start out on this one's target.
 pub fn Migration.obstructions(self, index: Size) -> List<Size> {
+  require index < @moves.size
+  spec target = @moves[index]
+  claim every other: Size {
+    result.has(other)
+      == (other != index
+        and other < @moves.size
+        and @moves[other].starts_in(target.to, target.to + target.size))
+  }
+
   move = @moves[index]
   @sources_in(move.to, move.to + move.size).filter(other => other != index)
 }
