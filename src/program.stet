@@ -38,16 +38,41 @@ pub spec fn origin(steps: [Step], at: Int) -> Int {
   origin(steps[..steps.size - 1], last.source_of(last.size, at))
 }
 
-// A byte that's in memory after the last step was in memory after each earlier one. So a program
-// that leaves every block intact has never overwritten the only copy of one of their bytes.
-pub proof fn was_never_lost(steps: [Step], done: Int, at: Int) {
-  require 0 <= done <= steps.size
+// Once the earlier steps have run, and `step` has copied `count` bytes, the byte that started at
+// `start` is somewhere in `0..end`.
+pub spec fn is_held(start: Int, end: Int, earlier: [Step], step: Step, count: Int) -> Bool {
+  any at in 0..end { origin(earlier, step.source_of(count, at)) == start }
+}
 
-  spec earlier = origin(steps[done..], at)
-  claim origin(steps[..done], earlier) == origin(steps, at)
+// A copy can't bring a byte back. So one that's there at the end was there at every moment before.
+pub proof fn was_always_held(steps: [Step], end: Int, at: Int, index: Int, count: Int) {
+  require every step in steps { 0 <= step.from and step.from + step.size <= end }
+  require 0 <= at < end, 0 <= index < steps.size, 0 <= count <= steps[index].size
+  claim is_held(origin(steps, at), end, steps[..index], steps[index], count)
 
-  if done < steps.size {
-    last = steps[steps.size - 1]
-    was_never_lost(steps[..steps.size - 1], done, last.source_of(last.size, at))
+  earlier = steps[..steps.size - 1]
+  last = steps[steps.size - 1]
+  if index == earlier.size {
+    was_held_during(last, end, at, earlier, count, last.size)
+  } else {
+    source_is_inside(last, end, at, last.size)
+    was_always_held(earlier, end, last.source_of(last.size, at), index, count)
   }
+}
+
+proof fn was_held_during(step: Step, end: Int, at: Int, earlier: [Step], count: Int, later: Int) {
+  require 0 <= step.from, step.from + step.size <= end
+  require 0 <= at < end, 0 <= count <= later <= step.size
+  claim is_held(origin(earlier, step.source_of(later, at)), end, earlier, step, count)
+
+  if count < later {
+    offset = if step.direction == :forward { later - 1 } else { step.size - later }
+    source = if at == step.to + offset { step.from + offset } else { at }
+    was_held_during(step, end, source, earlier, count, later - 1)
+  }
+}
+
+proof fn source_is_inside(step: Step, end: Int, at: Int, count: Int) {
+  require 0 <= step.from, step.from + step.size <= end, 0 <= at < end, count <= step.size
+  claim 0 <= step.source_of(count, at) < end
 }

@@ -2,7 +2,7 @@
 // nothing with the planner, so a mistake there can't hide itself here.
 import ./memory { Memory, Run }
 import ./migration { Migration, Move }
-import ./program { Step, origin }
+import ./program { Step, is_held, origin, was_always_held }
 
 pub table Flaw           | message: Str {
   out_of_bounds          | "a step is empty, or leaves the region or the scratch allowance"
@@ -17,9 +17,23 @@ pub table Flaw           | message: Str {
 
 // Only `verify` makes one of these.
 pub type Verified { pub readonly migration: Migration, pub readonly steps: List<Step> }
+  claim every move in @migration.moves { is_never_lost(move, @migration, @steps) }
   claim every move in @migration.moves { ends_intact(move, @steps) }
   claim every step in @steps { spares_blocks_in_place(step, @migration.moves) }
   claim every step in @steps { stays_inside(step, @migration) }
+
+// Before and after each single byte is copied, all of the block's bytes are in the region or
+// scratch.
+spec fn is_never_lost(move: Move, migration: Migration, steps: [Step]) -> Bool {
+  end = migration.region_size + migration.scratch_size
+  every index, step in steps {
+    every count in 0..=step.size {
+      every start in move.from..move.from + move.size {
+        is_held(start, end, steps[..index], step, count)
+      }
+    }
+  }
+}
 
 spec fn ends_intact(move: Move, steps: [Step]) -> Bool {
   every at in move.to..move.to + move.size { origin(steps, at) == at - move.to + move.from }
@@ -72,6 +86,23 @@ proof fn copies_as_one(step: Step, count: Int, at: Int) {
   if count > 0 {
     offset = if step.direction == :forward { count - 1 } else { step.size - count }
     copies_as_one(step, count - 1, if at == step.to + offset { step.from + offset } else { at })
+  }
+}
+
+proof fn intact_was_never_lost(move: Move, migration: Migration, steps: [Step]) {
+  require migration.moves.has(move), ends_intact(move, steps)
+  require every step in steps { stays_inside(step, migration) }
+  claim is_never_lost(move, migration, steps)
+
+  end = migration.region_size + migration.scratch_size
+  prove every index, step in steps {
+    every count in 0..=step.size {
+      every start in move.from..move.from + move.size {
+        is_held(start, end, steps[..index], step, count)
+      }
+    }
+  } by {
+    was_always_held(steps, end, start - move.from + move.to, index, count)
   }
 }
 
@@ -243,5 +274,9 @@ pub fn verify(take migration: Migration, take steps: List<Step>) -> Verified {
   }
 
   check_targets(edit memory, moves)
+  prove every move in moves { is_never_lost(move, migration, steps) } by {
+    intact_was_never_lost(move, migration, steps)
+  }
+
   Verified { migration, steps }
 }
