@@ -25,8 +25,13 @@ pub spec fn Memory.has(self, at: Int, shift: Int) -> Bool {
   any entry in @runs.entries() { entry.value.covers(at) and entry.value.shift == shift }
 }
 
+pub spec fn Memory.is_used(self, at: Int) -> Bool {
+  any entry in @runs.entries() { entry.value.covers(at) }
+}
+
 pub fn Memory.new() -> Memory {
   claim every at: Int, shift: Int { not result.has(at, shift) }
+  claim every at: Int { not result.is_used(at) }
 
   Memory { runs: sorted.SortedMap.new() }
 }
@@ -56,7 +61,10 @@ pub fn Memory.is_free(self, start: Int, end: Int) -> Bool {
     }
   }
 
+  claim result == every at in start..end { not @is_used(at) }
+
   run = @last_run_before(end) else return true
+  prove if run.end > start { @is_used(max(start, run.start)) }
   run.end <= start
 }
 
@@ -67,6 +75,11 @@ pub fn Memory.place(edit self, run: Run) -> Bool {
     every at: Int, shift: Int {
       @has(at, shift) == if run.covers(at) { shift == run.shift } else { (old self).has(at, shift) }
     }
+  }
+
+  claim result == every at in run.start..run.end { not (old self).is_used(at) }
+  claim every at: Int {
+    @is_used(at) == ((old self).is_used(at) or (result and run.covers(at)))
   }
 
   if not @is_free(run.start, run.end) { return false }
@@ -85,6 +98,15 @@ pub fn Memory.lift(edit self, start: Int, end: Int) -> Run? {
 
   claim every at: Int, shift: Int {
     if @has(at, shift) { (old self).has(at, shift) }
+  }
+
+  claim (result is not none) == (old self).is_used(start)
+  claim if result is some(run) {
+    every at in start..run.end { (old self).is_used(at) }
+  }
+
+  claim every at: Int {
+    @is_used(at) == ((old self).is_used(at) and not (result is some(run) and run.covers(at)))
   }
 
   run = try @last_run_before(start + 1)

@@ -25,6 +25,10 @@ pub fn bytes_copied(steps: [Step], kind: Kind) -> Int {
 
 // What a program means: each step copies one byte at a time, in its direction.
 
+pub spec fn Step.reads(self, at: Int) -> Bool { @from <= at < @from + @size }
+
+pub spec fn Step.writes(self, at: Int) -> Bool { @to <= at < @to + @size }
+
 // Once the step has copied `count` bytes, `at` holds the byte that was here before the step.
 pub spec fn Step.source_of(self, count: Int, at: Int) -> Int {
   if count <= 0 { return at }

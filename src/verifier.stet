@@ -62,6 +62,19 @@ spec fn is_labeled_truly(memory: Memory, steps: [Step]) -> Bool {
   }
 }
 
+// The step reads only used bytes, and frees them. It writes only to those or to free ones.
+spec fn moves_used_bytes(step: Step, before: Memory, after: Memory) -> Bool {
+  every at: Int {
+    if step.reads(at) {
+      before.is_used(at) and after.is_used(at) == step.writes(at)
+    } else if step.writes(at) {
+      not before.is_used(at) and after.is_used(at)
+    } else {
+      after.is_used(at) == before.is_used(at)
+    }
+  }
+}
+
 fn is_in_bounds(migration: Migration, start: Int, size: Int) -> Bool {
   region_end = migration.region_size
   end = if start < region_end { region_end } else { region_end + migration.scratch_size }
@@ -168,6 +181,10 @@ fn starting_memory(moves: [Move]) -> Memory {
     every at in move.from..move.from + move.size { result.has(at, 0) }
   }
 
+  claim every at: Int {
+    result.is_used(at) == any move in moves { move.from <= at < move.from + move.size }
+  }
+
   var memory = Memory()
   for move in moves {
     run = Run { start: move.from, end: move.from + move.size, shift: 0 }
@@ -194,9 +211,24 @@ fn lift_all(edit memory: Memory, start: Int, end: Int, edit runs: List<Run>) {
     }
   }
 
+  claim if succeeds {
+    every at in start..end { (old memory).is_used(at) }
+  }
+
+  claim if succeeds {
+    every at: Int {
+      memory.is_used(at) == ((old memory).is_used(at) and not (start <= at < end))
+    }
+  }
+
   runs.clear()
   var next = start
   while next < end {
+    invariant every at in start..next { (old memory).is_used(at) }
+    invariant every at: Int {
+      memory.is_used(at) == ((old memory).is_used(at) and not (start <= at < next))
+    }
+
     run = memory.lift(next, end) else fail Flaw.reads_free_byte
     runs.push(run)
     next = run.end
@@ -214,6 +246,8 @@ fn apply(edit memory: Memory, step: Step, edit runs: List<Run>) {
     }
   }
 
+  claim if succeeds { moves_used_bytes(step, old memory, memory) }
+
   if not has_safe_direction(step) { fail Flaw.wrong_direction }
   lift_all(edit memory, step.from, step.from + step.size, edit runs)
   distance = step.to - step.from
@@ -225,6 +259,18 @@ fn apply(edit memory: Memory, step: Step, edit runs: List<Run>) {
         } else {
           (old memory).has(at, shift)
         }
+      }
+    }
+
+    invariant every at: Int {
+      memory.is_used(at)
+        == (((old memory).is_used(at) and not step.reads(at))
+          or runs[..placed].any(done => done.covers(at - distance)))
+    }
+
+    invariant every at: Int {
+      if runs[..placed].any(done => done.covers(at - distance)) {
+        step.reads(at) or not (old memory).is_used(at)
       }
     }
 
