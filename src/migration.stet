@@ -18,6 +18,14 @@ pub type Migration {
   claim sources_lie_apart(@moves)
   claim lists_by_source(@by_source, @moves)
 
+pub spec fn is_source(moves: [Move], at: Int) -> Bool {
+  any move in moves { move.from <= at < move.from + move.size }
+}
+
+pub spec fn is_target(moves: [Move], at: Int) -> Bool {
+  any move in moves { move.to <= at < move.to + move.size }
+}
+
 pub spec fn targets_lie_in_order(moves: [Move]) -> Bool {
   every j in 0..moves.size {
     every i in 0..j { moves[i].to + moves[i].size <= moves[j].to }

@@ -1,7 +1,8 @@
 // Runs a copy program on labeled memory, and accepts it only if it keeps every rule. This shares
 // nothing with the planner, so a mistake there can't hide itself here.
 import ./memory { Memory, Run }
-import ./migration { Migration, Move }
+import ./migration { Migration, Move, is_source }
+import ./openings { Openings, moves_used_bytes }
 import ./program { Step, is_held, origin, was_always_held }
 
 pub table Flaw           | message: Str {
@@ -59,19 +60,6 @@ spec fn stays_inside(step: Step, migration: Migration) -> Bool {
 spec fn is_labeled_truly(memory: Memory, steps: [Step]) -> Bool {
   every at: Int, shift: Int {
     if memory.has(at, shift) { origin(steps, at) == at - shift }
-  }
-}
-
-// The step reads only used bytes, and frees them. It writes only to those or to free ones.
-spec fn moves_used_bytes(step: Step, before: Memory, after: Memory) -> Bool {
-  every at: Int {
-    if step.reads(at) {
-      before.is_used(at) and after.is_used(at) == step.writes(at)
-    } else if step.writes(at) {
-      not before.is_used(at) and after.is_used(at)
-    } else {
-      after.is_used(at) == before.is_used(at)
-    }
   }
 }
 
@@ -133,45 +121,6 @@ fn is_as_described(moves: [Move], step: Step, run: Run) -> Bool {
   }
 }
 
-// Targets that lie end to end, and how many target bytes come before them. A nearly full region has
-// few of these, so they're quicker to search than the moves are.
-data Stretch { start: Int, end: Int, bytes_before: Int }
-
-// Counts the target bytes that are free. Each is waiting for a byte that could move there directly.
-type Openings { stretches: List<Stretch>, count: Int }
-
-fn Openings.new(moves: [Move]) -> Openings {
-  var stretches = List<Stretch>(), total = 0
-  for move in moves {
-    end = move.to + move.size
-    if edit stretches.last() is some(last) and last.end == move.to {
-      last.end = end
-    } else {
-      stretches.push(Stretch { start: move.to, end, bytes_before: total })
-    }
-
-    total += move.size
-  }
-
-  var openings = Openings { stretches, count: total }
-  for move in moves { openings.count -= openings.targets_in(move.from, move.size) }
-  openings
-}
-
-fn Openings.targets_below(self, end: Int) -> Int {
-  below = @stretches.partition_point(stretch => stretch.start < end)
-  last = @stretches[..below].last() else return 0
-  last.bytes_before + min(end, last.end) - last.start
-}
-
-fn Openings.targets_in(self, start: Int, size: Int) -> Int {
-  @targets_below(start + size) - @targets_below(start)
-}
-
-fn Openings.record(edit self, step: Step) {
-  @count += @targets_in(step.from, step.size) - @targets_in(step.to, step.size)
-}
-
 fn starting_memory(moves: [Move]) -> Memory {
   claim every at: Int, shift: Int {
     if result.has(at, shift) { shift == 0 }
@@ -181,9 +130,7 @@ fn starting_memory(moves: [Move]) -> Memory {
     every at in move.from..move.from + move.size { result.has(at, 0) }
   }
 
-  claim every at: Int {
-    result.is_used(at) == any move in moves { move.from <= at < move.from + move.size }
-  }
+  claim every at: Int { result.is_used(at) == is_source(moves, at) }
 
   var memory = Memory()
   for move in moves {
@@ -306,17 +253,21 @@ pub fn verify(take migration: Migration, take steps: List<Step>) -> Verified {
 
   moves = migration.moves
   in_place = starting_memory(moves.filter(move => move.is_in_place()))
-  var memory = starting_memory(moves), openings = Openings(moves), runs = List<Run>()
+  var memory = starting_memory(moves)
+  var openings = Openings(migration, proof_only(memory))
+  var runs = List<Run>()
   for done, step in steps {
     invariant is_labeled_truly(memory, steps[..done])
+    invariant openings.are_those_of(migration, memory)
 
+    spec before = memory
     if not is_in_bounds(migration, step.from, step.size) { fail Flaw.out_of_bounds }
     if not is_in_bounds(migration, step.to, step.size) { fail Flaw.out_of_bounds }
     if not in_place.is_free(step.to, step.to + step.size) { fail Flaw.writes_block_in_place }
-    if step.kind == :park and openings.count > 0 { fail Flaw.parks_too_soon }
+    if step.kind == :park and not openings.is_empty(proof_only(memory)) { fail Flaw.parks_too_soon }
     apply(edit memory, step, edit runs)
     if not runs.all(run => is_as_described(moves, step, run)) { fail Flaw.misdescribed }
-    openings.record(step)
+    openings.record(step, proof_only(before), proof_only(memory))
   }
 
   check_targets(edit memory, moves)
