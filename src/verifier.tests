@@ -79,6 +79,14 @@ test "a step can't pass for another kind, or for another block's" {
   expect flaw(drawn("aabb", "bbaa", scratch: 2), steps) == :misdescribed
 }
 
+test "a park can't leave bytes on the place that it's meant to clear" {
+  migration = drawn("aabb.", "bbaa.")
+  expect flaw(migration, [step(:park, 2, 3, 2, direction: :backward)]) == :misdescribed
+  expect flaw(migration, [step(:park, 0, 0, 1)]) == :misdescribed
+}
+
+expect flaw(drawn("a.", ".a"), [step(:move, 0, 1, 1, block: 1)]) == :misdescribed
+
 type Damage = drop | repeat | hasten | reverse | shift_from(Nudge) | shift_to(Nudge) | resize(Nudge)
 type Nudge = Int where -3 <= it <= 3
 
