@@ -1,9 +1,12 @@
 // Runs a copy program on labeled memory, and accepts it only if it keeps every rule. This shares
 // nothing with the planner, so a mistake there can't hide itself here.
+part verifier_lemmas
+
 import ./memory { Memory, Run }
 import ./migration { Migration, Move, is_source, is_target }
 import ./openings { Openings, moves_used_bytes }
 import ./program { Step, is_held, origin, was_always_held }
+import ./rules
 
 pub table Flaw           | message: Str {
   out_of_bounds          | "a step is empty, or leaves the region or the scratch allowance"
@@ -18,172 +21,11 @@ pub table Flaw           | message: Str {
 
 // Only `verify` makes one of these.
 pub type Verified { pub readonly migration: Migration, pub readonly steps: List<Step> }
-  claim every move in @migration.moves { is_never_lost(move, @migration, @steps) }
-  claim every move in @migration.moves { ends_intact(move, @steps) }
-  claim every step in @steps { spares_blocks_in_place(step, @migration.moves) }
-  claim every step in @steps { stays_inside(step, @migration) }
-  claim parks_as_last_resort(@migration.moves, @steps)
-
-// Before and after each single byte is copied, all of the block's bytes are in the region or
-// scratch.
-spec fn is_never_lost(move: Move, migration: Migration, steps: [Step]) -> Bool {
-  end = migration.region_size + migration.scratch_size
-  every index, step in steps {
-    every count in 0..=step.size {
-      every start in move.from..move.from + move.size {
-        is_held(start, end, steps[..index], step, count)
-      }
-    }
-  }
-}
-
-spec fn ends_intact(move: Move, steps: [Step]) -> Bool {
-  every at in move.to..move.to + move.size { origin(steps, at) == at - move.to + move.from }
-}
-
-spec fn spares_blocks_in_place(step: Step, moves: [Move]) -> Bool {
-  every move in moves {
-    if move.from == move.to {
-      every at in move.to..move.to + move.size { not (step.to <= at < step.to + step.size) }
-    }
-  }
-}
-
-spec fn stays_inside(step: Step, migration: Migration) -> Bool {
-  scratch = migration.region_size
-  every start in [step.from, step.to] {
-    (0 <= start and start + step.size <= scratch)
-      or (scratch <= start and start + step.size <= scratch + migration.scratch_size)
-  }
-}
-
-// A step takes all of its bytes to their targets, unless it's a park and no byte could go there.
-spec fn parks_as_last_resort(moves: [Move], steps: [Step]) -> Bool {
-  every index, step in steps {
-    if step.kind == :park {
-      has_no_direct_move(moves, steps[..index])
-    } else {
-      delivers(moves, steps[..index], step)
-    }
-  }
-}
-
-// Each byte that the step writes is then at its target, in the block that the step names.
-spec fn delivers(moves: [Move], earlier: [Step], step: Step) -> Bool {
-  step.block < moves.size and every at in step.to..step.to + step.size {
-    has_arrived(moves[step.block], earlier + [step], at)
-  }
-}
-
-// Every target byte is either right already, or can't be overwritten without losing a needed byte.
-spec fn has_no_direct_move(moves: [Move], steps: [Step]) -> Bool {
-  every move in moves {
-    every at in move.to..move.to + move.size {
-      has_arrived(move, steps, at)
-        or (is_source(moves, origin(steps, at)) and is_only_copy(steps, at))
-    }
-  }
-}
-
-spec fn has_arrived(move: Move, steps: [Step], at: Int) -> Bool {
-  move.to <= at < move.to + move.size and origin(steps, at) == at - move.to + move.from
-}
-
-spec fn is_only_copy(steps: [Step], at: Int) -> Bool {
-  every other: Int { other == at or origin(steps, other) != origin(steps, at) }
-}
-
-// A used byte on a target is the one that belongs there, or else it has never been copied.
-spec fn targets_are_right_or_untouched(moves: [Move], memory: Memory, steps: [Step]) -> Bool {
-  every move in moves {
-    every at in move.to..move.to + move.size {
-      if memory.is_used(at) {
-        has_arrived(move, steps, at)
-          or (is_source(moves, origin(steps, at)) and is_only_copy(steps, at))
-      }
-    }
-  }
-}
-
-// Every label is true of the byte that the steps really leave there.
-spec fn is_labeled_truly(memory: Memory, steps: [Step]) -> Bool {
-  every at: Int, shift: Int {
-    if memory.has(at, shift) { origin(steps, at) == at - shift }
-  }
-}
-
-// The runs have the labels of all the bytes that the step reads.
-spec fn are_read_by(step: Step, memory: Memory, runs: [Run]) -> Bool {
-  every at in step.from..step.from + step.size {
-    any run in runs { run.covers(at) and memory.has(at, run.shift) }
-  }
-}
-
-spec fn copies_at_once(step: Step) -> Bool {
-  every at: Int {
-    step.source_of(step.size, at) == if step.writes(at) { at - step.to + step.from } else { at }
-  }
-}
-
-spec fn is_described(moves: [Move], step: Step, run: Run) -> Bool {
-  if step.kind == :park { return (step.to - step.from).abs() >= step.size }
-  move = moves.get(step.block) else return false
-  distance = step.to - step.from
-  run.shift + distance == move.to - move.from
-    and move.to <= run.start + distance
-    and run.end + distance <= move.to + move.size
-}
-
-proof fn step_is_as_described(
-  moves: [Move],
-  earlier: [Step],
-  step: Step,
-  memory: Memory,
-  runs: [Run],
-) {
-  require step.size > 0, copies_at_once(step), is_labeled_truly(memory, earlier)
-  require are_read_by(step, memory, runs), every run in runs { is_described(moves, step, run) }
-  claim if step.kind == :park {
-    (step.to - step.from).abs() >= step.size
-  } else {
-    delivers(moves, earlier, step)
-  }
-
-  prove any run in runs { run.covers(step.from) }
-}
-
-proof fn step_keeps_targets(
-  migration: Migration,
-  earlier: [Step],
-  step: Step,
-  before: Memory,
-  after: Memory,
-) {
-  spec moves = migration.moves
-
-  require stays_inside(step, migration), copies_at_once(step), moves_used_bytes(step, before, after)
-  require targets_are_right_or_untouched(moves, before, earlier)
-  require if step.kind == :park {
-    (step.to - step.from).abs() >= step.size and every at in 0..migration.region_size {
-      if is_target(moves, at) { before.is_used(at) }
-    }
-  } else {
-    delivers(moves, earlier, step)
-  }
-
-  claim targets_are_right_or_untouched(moves, after, earlier + [step])
-
-  prove every at: Int {
-    origin(earlier + [step], at)
-      == origin(earlier, if step.writes(at) { at - step.to + step.from } else { at })
-  }
-
-  prove every at: Int {
-    if not step.reads(at) and not step.writes(at) and is_only_copy(earlier, at) {
-      is_only_copy(earlier + [step], at)
-    }
-  }
-}
+  claim every move in @migration.moves { rules.is_never_lost(move, @migration, @steps) }
+  claim every move in @migration.moves { rules.ends_intact(move, @steps) }
+  claim every step in @steps { rules.spares_blocks_in_place(step, @migration.moves) }
+  claim every step in @steps { rules.stays_inside(step, @migration) }
+  claim rules.parks_as_last_resort(@migration.moves, @steps)
 
 fn is_in_bounds(migration: Migration, start: Int, size: Int) -> Bool {
   region_end = migration.region_size
@@ -195,37 +37,6 @@ fn has_safe_direction(step: Step) -> Bool {
   match step.direction {
     :forward => step.to <= step.from or step.to >= step.from + step.size
     :backward => step.to >= step.from or step.to + step.size <= step.from
-  }
-}
-
-// In a safe direction, copying a byte at a time is the same as copying them all at once.
-proof fn copies_as_one(step: Step, count: Int, at: Int) {
-  require has_safe_direction(step), 0 <= count <= step.size
-
-  spec first = if step.direction == :forward { step.to } else { step.to + step.size - count }
-  claim step.source_of(count, at)
-    == if first <= at < first + count { at - step.to + step.from } else { at }
-
-  if count > 0 {
-    offset = if step.direction == :forward { count - 1 } else { step.size - count }
-    copies_as_one(step, count - 1, if at == step.to + offset { step.from + offset } else { at })
-  }
-}
-
-proof fn intact_was_never_lost(move: Move, migration: Migration, steps: [Step]) {
-  require migration.moves.has(move), ends_intact(move, steps)
-  require every step in steps { stays_inside(step, migration) }
-  claim is_never_lost(move, migration, steps)
-
-  end = migration.region_size + migration.scratch_size
-  prove every index, step in steps {
-    every count in 0..=step.size {
-      every start in move.from..move.from + move.size {
-        is_held(start, end, steps[..index], step, count)
-      }
-    }
-  } by {
-    was_always_held(steps, end, start - move.from + move.to, index, count)
   }
 }
 
@@ -386,7 +197,7 @@ pub fn verify(take migration: Migration, take steps: List<Step>) -> Verified {
     invariant is_labeled_truly(memory, steps[..done])
     invariant openings.are_those_of(migration, memory)
     invariant targets_are_right_or_untouched(moves, memory, steps[..done])
-    invariant parks_as_last_resort(moves, steps[..done])
+    invariant rules.parks_as_last_resort(moves, steps[..done])
 
     spec before = memory
     if not is_in_bounds(migration, step.from, step.size) { fail Flaw.out_of_bounds }
@@ -402,7 +213,7 @@ pub fn verify(take migration: Migration, take steps: List<Step>) -> Verified {
   }
 
   check_targets(edit memory, moves)
-  prove every move in moves { is_never_lost(move, migration, steps) } by {
+  prove every move in moves { rules.is_never_lost(move, migration, steps) } by {
     intact_was_never_lost(move, migration, steps)
   }
 

@@ -1,0 +1,129 @@
+// The terms and lemmas that lead from the verifier's checks to the rules.
+part of verifier
+
+// A used byte on a target is the one that belongs there, or else it has never been copied.
+spec fn targets_are_right_or_untouched(moves: [Move], memory: Memory, steps: [Step]) -> Bool {
+  every move in moves {
+    every at in move.to..move.to + move.size {
+      if memory.is_used(at) {
+        rules.has_arrived(move, steps, at)
+          or (is_source(moves, origin(steps, at)) and rules.is_only_copy(steps, at))
+      }
+    }
+  }
+}
+
+// Every label is true of the byte that the steps really leave there.
+spec fn is_labeled_truly(memory: Memory, steps: [Step]) -> Bool {
+  every at: Int, shift: Int {
+    if memory.has(at, shift) { origin(steps, at) == at - shift }
+  }
+}
+
+// The runs have the labels of all the bytes that the step reads.
+spec fn are_read_by(step: Step, memory: Memory, runs: [Run]) -> Bool {
+  every at in step.from..step.from + step.size {
+    any run in runs { run.covers(at) and memory.has(at, run.shift) }
+  }
+}
+
+spec fn copies_at_once(step: Step) -> Bool {
+  every at: Int {
+    step.source_of(step.size, at) == if step.writes(at) { at - step.to + step.from } else { at }
+  }
+}
+
+// What the proof needs of `is_as_described`.
+spec fn is_described(moves: [Move], step: Step, run: Run) -> Bool {
+  if step.kind == :park { return (step.to - step.from).abs() >= step.size }
+  move = moves.get(step.block) else return false
+  distance = step.to - step.from
+  run.shift + distance == move.to - move.from
+    and move.to <= run.start + distance
+    and run.end + distance <= move.to + move.size
+}
+
+proof fn step_is_as_described(
+  moves: [Move],
+  earlier: [Step],
+  step: Step,
+  memory: Memory,
+  runs: [Run],
+) {
+  require step.size > 0, copies_at_once(step), is_labeled_truly(memory, earlier)
+  require are_read_by(step, memory, runs), every run in runs { is_described(moves, step, run) }
+  claim if step.kind == :park {
+    (step.to - step.from).abs() >= step.size
+  } else {
+    rules.delivers(moves, earlier, step)
+  }
+
+  prove any run in runs { run.covers(step.from) }
+}
+
+// A park writes to no target, since they're all in use, and any other step delivers what it writes.
+proof fn step_keeps_targets(
+  migration: Migration,
+  earlier: [Step],
+  step: Step,
+  before: Memory,
+  after: Memory,
+) {
+  spec moves = migration.moves
+
+  require rules.stays_inside(step, migration),
+    copies_at_once(step),
+    moves_used_bytes(step, before, after)
+  require targets_are_right_or_untouched(moves, before, earlier)
+  require if step.kind == :park {
+    (step.to - step.from).abs() >= step.size and every at in 0..migration.region_size {
+      if is_target(moves, at) { before.is_used(at) }
+    }
+  } else {
+    rules.delivers(moves, earlier, step)
+  }
+
+  claim targets_are_right_or_untouched(moves, after, earlier + [step])
+
+  prove every at: Int {
+    origin(earlier + [step], at)
+      == origin(earlier, if step.writes(at) { at - step.to + step.from } else { at })
+  }
+
+  prove every at: Int {
+    if not step.reads(at) and not step.writes(at) and rules.is_only_copy(earlier, at) {
+      rules.is_only_copy(earlier + [step], at)
+    }
+  }
+}
+
+// In a safe direction, copying a byte at a time is the same as copying them all at once.
+proof fn copies_as_one(step: Step, count: Int, at: Int) {
+  require has_safe_direction(step), 0 <= count <= step.size
+
+  spec first = if step.direction == :forward { step.to } else { step.to + step.size - count }
+  claim step.source_of(count, at)
+    == if first <= at < first + count { at - step.to + step.from } else { at }
+
+  if count > 0 {
+    offset = if step.direction == :forward { count - 1 } else { step.size - count }
+    copies_as_one(step, count - 1, if at == step.to + offset { step.from + offset } else { at })
+  }
+}
+
+proof fn intact_was_never_lost(move: Move, migration: Migration, steps: [Step]) {
+  require migration.moves.has(move), rules.ends_intact(move, steps)
+  require every step in steps { rules.stays_inside(step, migration) }
+  claim rules.is_never_lost(move, migration, steps)
+
+  end = migration.region_size + migration.scratch_size
+  prove every index, step in steps {
+    every count in 0..=step.size {
+      every start in move.from..move.from + move.size {
+        is_held(start, end, steps[..index], step, count)
+      }
+    }
+  } by {
+    was_always_held(steps, end, start - move.from + move.to, index, count)
+  }
+}
