@@ -9,13 +9,24 @@
 // Parking one stretch there opens a hole, and that hole goes round its cycles until it reaches the
 // targets of the parked bytes. So the parking space is always empty again when it's next needed.
 import sorted
-import ./migration { Migration, Move }
+import ./migration { Migration, Move, is_target }
 import ./program { Direction, Kind, Step }
+import ./rules
 
 // Pieces and holes are both named by target addresses.
 data Span { start: Int, end: Int }
 
 fn Span.size(self) -> Int { @end - @start }
+
+spec fn is_in_any(spans: [Span], at: Int) -> Bool {
+  any span in spans { span.start <= at < span.end }
+}
+
+spec fn lie_in_order(spans: [Span], region_size: Int) -> Bool {
+  (every span in spans { 0 <= span.start < span.end <= region_size }) and every j in 0..spans.size {
+    every i in 0..j { spans[i].end <= spans[j].start }
+  }
+}
 
 // The byte that belongs at `at` is now at `at - distance`.
 data Piece { target: Span, distance: Int, block: Size, is_parked: Bool = false }
@@ -46,8 +57,23 @@ fn target_of(move: Move) -> Span { Span { start: move.to, end: move.to + move.si
 
 // Returns the stretches of the region that none of these spans cover. They have to be in order.
 fn gaps(spans: [Span], region_size: Int) -> List<Span> {
+  proved require lie_in_order(spans, region_size)
+  claim every gap in result { 0 <= gap.start < gap.end <= region_size }
+  claim every gap in result {
+    every at in gap.start..gap.end { not is_in_any(spans, at) }
+  }
+
+  claim every at in 0..region_size { is_in_any(spans, at) or is_in_any(result, at) }
+
   var found = List<Span>(), start = 0
-  for span in spans {
+  for done, span in spans {
+    invariant every at in 0..start { is_in_any(spans[..done], at) or is_in_any(found, at) }
+    invariant start == if done == 0 { 0 } else { spans[done - 1].end }
+    invariant every gap in found { 0 <= gap.start < gap.end <= start }
+    invariant every gap in found {
+      every at in gap.start..gap.end { not is_in_any(spans, at) }
+    }
+
     if start < span.start { found.push(Span { start, end: span.start }) }
     start = span.end
   }
@@ -60,6 +86,11 @@ fn gaps(spans: [Span], region_size: Int) -> List<Span> {
 data Parking { widest_gap: Span, scratch: Span }
 
 fn Parking.new(migration: Migration) -> Parking {
+  claim result.scratch.end - result.scratch.start == migration.scratch_size
+  claim result.widest_gap.start <= result.widest_gap.end
+  claim (result.widest_gap.start == result.widest_gap.end)
+    == every at in 0..migration.region_size { is_target(migration.moves, at) }
+
   region_size = migration.region_size
   targets = migration.moves.map(move => target_of(move))
   Parking {
@@ -169,7 +200,7 @@ fn Planner.fill_holes(edit self) {
 fn Planner.make_room(edit self, migration: Migration, piece: Piece, parking: Parking) {
   room = parking.room_for(piece.clearance())
   size = room.size()
-  if size == 0 { fail Impossible {} }
+  if size == 0 { panic("a piece needs some room, and there is some") }
   from = if piece.distance > 0 { piece.target.end - size } else { piece.target.start }
   @steps.push(Step {
     kind: :park,
@@ -201,12 +232,17 @@ fn Planner.make_room(edit self, migration: Migration, piece: Piece, parking: Par
 }
 
 pub fn plan(migration: Migration) -> List<Step> {
+  claim fails == rules.is_stuck(migration)
+
+  parking = Parking(migration)
+  has_room = parking.widest_gap.size() > 0 or parking.scratch.size() > 0
+  if not has_room and migration.moves.any(move => not move.is_in_place()) { fail Impossible {} }
+
   var planner = Planner(migration)
   var widest_first = planner.pieces.values()
   planner.fill_holes()
 
   // A wide hole carries more bytes in each step, so the blocks that need the most room go first.
-  parking = Parking(migration)
   widest_first.sort_by_int(piece => -piece.clearance())
   for block in widest_first {
     target = block.target

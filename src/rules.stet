@@ -1,6 +1,6 @@
 // The spec's rules, said of the bytes that a program leaves in memory. Nothing here runs, or knows
 // of the verifier's labels.
-import ./migration { Migration, Move, is_source }
+import ./migration { Migration, Move, is_source, is_target }
 import ./program { Step, is_held, origin }
 
 // Before and after each single byte is copied, all of the block's bytes are in the region or
@@ -70,4 +70,65 @@ pub spec fn has_arrived(move: Move, steps: [Step], at: Int) -> Bool {
 
 pub spec fn is_only_copy(steps: [Step], at: Int) -> Bool {
   every other: Int { other == at or origin(steps, other) != origin(steps, at) }
+}
+
+// There's no spare byte, in the new layout or in scratch, and yet a block has to move.
+pub spec fn is_stuck(migration: Migration) -> Bool {
+  migration.scratch_size == 0
+    and (every at in 0..migration.region_size { is_target(migration.moves, at) })
+    and any move in migration.moves { move.from != move.to }
+}
+
+// Then no program of copies can do the job, whatever other rules it ignores.
+pub proof fn nothing_works_when_stuck(migration: Migration, steps: [Step]) {
+  require is_stuck(migration), every step in steps { stays_inside(step, migration) }
+  claim any move in migration.moves { not ends_intact(move, steps) }
+
+  if every move in migration.moves { ends_intact(move, steps) } {
+    prove are_all_different(steps, migration.region_size)
+    changed_nothing(steps, migration.region_size)
+    prove every move in migration.moves { origin(steps, move.to) == move.from }
+  }
+}
+
+spec fn are_all_different(steps: [Step], end: Int) -> Bool {
+  every high in 0..end {
+    every low in 0..high { origin(steps, low) != origin(steps, high) }
+  }
+}
+
+// Copying a byte to another address leaves two that are the same, and no later copy undoes that.
+proof fn changed_nothing(steps: [Step], end: Int) {
+  require are_all_different(steps, end)
+  require every step in steps {
+    0 <= min(step.from, step.to) and max(step.from, step.to) + step.size <= end
+  }
+
+  claim every at in 0..end { origin(steps, at) == at }
+
+  if steps.last() is some(last) {
+    earlier = steps[..steps.size - 1]
+    step_changed_nothing(earlier, last, end, last.size)
+    prove every at in 0..end { origin(steps, at) == origin(earlier, at) }
+    changed_nothing(earlier, end)
+  }
+}
+
+proof fn step_changed_nothing(earlier: [Step], step: Step, end: Int, count: Int) {
+  require 0 <= min(step.from, step.to),
+    max(step.from, step.to) + step.size <= end,
+    count <= step.size
+  require every high in 0..end {
+    every low in 0..high {
+      origin(earlier, step.source_of(count, low)) != origin(earlier, step.source_of(count, high))
+    }
+  }
+
+  claim every at in 0..end { step.source_of(count, at) == at }
+
+  if count > 0 {
+    offset = if step.direction == :forward { count - 1 } else { step.size - count }
+    prove step.source_of(count, step.to + offset) == step.source_of(count, step.from + offset)
+    prove step.from == step.to
+  }
 }
