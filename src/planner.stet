@@ -64,10 +64,12 @@ fn gaps(spans: [Span], region_size: Int) -> List<Span> {
   }
 
   claim every at in 0..region_size { is_in_any(spans, at) or is_in_any(result, at) }
+  claim every gap in result { gap.end == region_size or is_in_any(spans, gap.end) }
 
   var found = List<Span>(), start = 0
   for done, span in spans {
     invariant every at in 0..start { is_in_any(spans[..done], at) or is_in_any(found, at) }
+    invariant every gap in found { is_in_any(spans, gap.end) }
     invariant start == if done == 0 { 0 } else { spans[done - 1].end }
     invariant every gap in found { 0 <= gap.start < gap.end <= start }
     invariant every gap in found {
@@ -85,16 +87,44 @@ fn gaps(spans: [Span], region_size: Int) -> List<Span> {
 // Where bytes can be parked. Only one stretch is parked at a time, so one gap is enough.
 data Parking { widest_gap: Span, scratch: Span }
 
+// The span is in the region, and no block of the new layout has a byte in it.
+spec fn is_gap(migration: Migration, span: Span) -> Bool {
+  0 <= span.start <= span.end <= migration.region_size
+    and every at in span.start..span.end { not is_target(migration.moves, at) }
+}
+
 fn Parking.new(migration: Migration) -> Parking {
-  claim result.scratch.end - result.scratch.start == migration.scratch_size
-  claim result.widest_gap.start <= result.widest_gap.end
-  claim (result.widest_gap.start == result.widest_gap.end)
+  spec gap = result.widest_gap
+  claim result.scratch.start == migration.region_size
+  claim result.scratch.end == migration.region_size + migration.scratch_size
+  claim is_gap(migration, gap)
+  claim every other: Span {
+    if is_gap(migration, other) { other.end - other.start <= gap.end - gap.start }
+  }
+
+  claim (gap.start == gap.end)
     == every at in 0..migration.region_size { is_target(migration.moves, at) }
 
   region_size = migration.region_size
   targets = migration.moves.map(move => target_of(move))
+  all_gaps = gaps(targets, region_size)
+  prove every at: Int { is_in_any(targets, at) == is_target(migration.moves, at) }
+  prove every other: Span {
+    if is_gap(migration, other) and other.start < other.end {
+      any found in all_gaps { found.start <= other.start and other.end <= found.end }
+    }
+  } by {
+    prove not is_target(migration.moves, other.start)
+    prove is_in_any(all_gaps, other.start)
+    prove every found in all_gaps {
+      if found.start <= other.start < found.end { other.end <= found.end }
+    } by {
+      prove found.end == region_size or is_target(migration.moves, found.end)
+    }
+  }
+
   Parking {
-    widest_gap: gaps(targets, region_size).max_by(gap => gap.size()) else Span { start: 0, end: 0 },
+    widest_gap: all_gaps.max_by(gap => gap.size()) else Span { start: 0, end: 0 },
     scratch: Span { start: region_size, end: region_size + migration.scratch_size },
   }
 }
