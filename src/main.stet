@@ -6,6 +6,7 @@ import ./layout { Layout }
 import ./listing
 import ./migration { Migration }
 import ./planner
+import ./rules
 import ./verifier { Verified }
 
 // Prints the copies that turn the layout OLD into the layout NEW.
@@ -22,6 +23,10 @@ Options is cli.Cli {
 type Failure = impossible | bad_input(Text) | write_failed(Text)
 
 fn read_layout(file: cli.File) -> Layout {
+  claim if succeeds {
+    any io.read_text(path, _) returned text { path == file.path() and result.is_given_by(text) }
+  }
+
   text = io.read_text(file.path()) catch e { fail Failure.bad_input("{e.unquoted()}") }
   layout.parse(text) catch e {
     fail Failure.bad_input("{file.text()}:{e.line_number}: {e.problem.message()}")
@@ -29,6 +34,16 @@ fn read_layout(file: cli.File) -> Layout {
 }
 
 fn read_migration(options: Options) -> Migration {
+  claim if succeeds {
+    layout.spells(options.scratch, result.scratch_size) and any read_layout(old_file) returned was {
+      any read_layout(new_file) returned now {
+        identical(old_file, options.before)
+          and identical(new_file, options.after)
+          and result.goes_between(was, now)
+      }
+    }
+  }
+
   scratch_size = layout.parse_size(options.scratch)
     else fail Failure.bad_input("--scratch: {layout.Problem.bad_number(options.scratch).message()}")
 
@@ -38,11 +53,27 @@ fn read_migration(options: Options) -> Migration {
 }
 
 fn verified_plan(take migration: Migration) -> Verified {
+  claim if succeeds { identical(result.migration, old migration) }
+  claim fails == rules.is_stuck(old migration)
+
   steps = planner.plan(migration) catch _ { fail Failure.impossible }
   verifier.verify(migration, steps) catch flaw { panic("the planner has a bug: {flaw.message}") }
 }
 
 fn run(options: Options) {
+  // It writes one listing, of a verified program for the layouts that were asked for.
+  claim before listing.write(verified, _) {
+    any read_migration(given) returned asked {
+      identical(given, options) and identical(verified.migration, asked)
+    }
+  }
+
+  claim listing.write.calls.size <= 1
+  claim if succeeds { listing.write returned _ }
+  claim if fails :impossible {
+    any read_migration(_) returned asked { rules.is_stuck(asked) }
+  }
+
   verified = verified_plan(read_migration(options))
   io.with_stdout(emit => listing.write(verified, emit)) catch e {
     fail Failure.write_failed("the output is incomplete: {e.text()}")
