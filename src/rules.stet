@@ -37,12 +37,12 @@ pub spec fn stays_inside(step: Step, migration: Migration) -> Bool {
 }
 
 // A step takes all of its bytes to their targets, unless it's a park and no byte could go there.
-pub spec fn parks_as_last_resort(moves: [Move], steps: [Step]) -> Bool {
+pub spec fn parks_as_last_resort(migration: Migration, steps: [Step]) -> Bool {
   every index, step in steps {
     if step.kind == :park {
-      has_no_direct_move(moves, steps[..index])
+      has_no_direct_move(migration, steps[..index])
     } else {
-      delivers(moves, steps[..index], step)
+      delivers(migration.moves, steps[..index], step)
     }
   }
 }
@@ -55,11 +55,10 @@ pub spec fn delivers(moves: [Move], earlier: [Step], step: Step) -> Bool {
 }
 
 // Every target byte is either right already, or can't be overwritten without losing a needed byte.
-pub spec fn has_no_direct_move(moves: [Move], steps: [Step]) -> Bool {
-  every move in moves {
+pub spec fn has_no_direct_move(migration: Migration, steps: [Step]) -> Bool {
+  every move in migration.moves {
     every at in move.to..move.to + move.size {
-      has_arrived(move, steps, at)
-        or (is_source(moves, origin(steps, at)) and is_only_copy(steps, at))
+      has_arrived(move, steps, at) or is_only_copy(migration, steps, at)
     }
   }
 }
@@ -68,8 +67,12 @@ pub spec fn has_arrived(move: Move, steps: [Step], at: Int) -> Bool {
   move.to <= at < move.to + move.size and origin(steps, at) == at - move.to + move.from
 }
 
-pub spec fn is_only_copy(steps: [Step], at: Int) -> Bool {
-  every other: Int { other == at or origin(steps, other) != origin(steps, at) }
+// After the steps, `at` holds a byte of some block, and no other address does.
+pub spec fn is_only_copy(migration: Migration, steps: [Step], at: Int) -> Bool {
+  is_source(migration.moves, origin(steps, at))
+    and every other in 0..migration.region_size + migration.scratch_size {
+      other == at or origin(steps, other) != origin(steps, at)
+    }
 }
 
 // There's no spare byte, in the new layout or in scratch, and yet a block has to move.

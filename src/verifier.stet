@@ -25,7 +25,7 @@ pub type Verified { pub readonly migration: Migration, pub readonly steps: List<
   claim every move in @migration.moves { rules.ends_intact(move, @steps) }
   claim every step in @steps { rules.spares_blocks_in_place(step, @migration.moves) }
   claim every step in @steps { rules.stays_inside(step, @migration) }
-  claim rules.parks_as_last_resort(@migration.moves, @steps)
+  claim rules.parks_as_last_resort(@migration, @steps)
 
 fn is_in_bounds(migration: Migration, start: Int, size: Int) -> Bool {
   region_end = migration.region_size
@@ -196,8 +196,8 @@ pub fn verify(take migration: Migration, take steps: List<Step>) -> Verified {
   for done, step in steps {
     invariant is_labeled_truly(memory, steps[..done])
     invariant openings.are_those_of(migration, memory)
-    invariant targets_are_right_or_untouched(moves, memory, steps[..done])
-    invariant rules.parks_as_last_resort(moves, steps[..done])
+    invariant targets_are_right_or_untouched(migration, memory, steps[..done])
+    invariant rules.parks_as_last_resort(migration, steps[..done])
 
     spec before = memory
     if not is_in_bounds(migration, step.from, step.size) { fail Flaw.out_of_bounds }

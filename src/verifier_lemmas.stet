@@ -2,12 +2,15 @@
 part of verifier
 
 // A used byte on a target is the one that belongs there, or else it has never been copied.
-spec fn targets_are_right_or_untouched(moves: [Move], memory: Memory, steps: [Step]) -> Bool {
-  every move in moves {
+spec fn targets_are_right_or_untouched(
+  migration: Migration,
+  memory: Memory,
+  steps: [Step],
+) -> Bool {
+  every move in migration.moves {
     every at in move.to..move.to + move.size {
       if memory.is_used(at) {
-        rules.has_arrived(move, steps, at)
-          or (is_source(moves, origin(steps, at)) and rules.is_only_copy(steps, at))
+        rules.has_arrived(move, steps, at) or rules.is_only_copy(migration, steps, at)
       }
     }
   }
@@ -74,7 +77,7 @@ proof fn step_keeps_targets(
   require rules.stays_inside(step, migration),
     copies_at_once(step),
     moves_used_bytes(step, before, after)
-  require targets_are_right_or_untouched(moves, before, earlier)
+  require targets_are_right_or_untouched(migration, before, earlier)
   require if step.kind == :park {
     (step.to - step.from).abs() >= step.size and every at in 0..migration.region_size {
       if is_target(moves, at) { before.is_used(at) }
@@ -83,7 +86,7 @@ proof fn step_keeps_targets(
     rules.delivers(moves, earlier, step)
   }
 
-  claim targets_are_right_or_untouched(moves, after, earlier + [step])
+  claim targets_are_right_or_untouched(migration, after, earlier + [step])
 
   prove every at: Int {
     origin(earlier + [step], at)
@@ -91,8 +94,8 @@ proof fn step_keeps_targets(
   }
 
   prove every at: Int {
-    if not step.reads(at) and not step.writes(at) and rules.is_only_copy(earlier, at) {
-      rules.is_only_copy(earlier + [step], at)
+    if not step.reads(at) and not step.writes(at) and rules.is_only_copy(migration, earlier, at) {
+      rules.is_only_copy(migration, earlier + [step], at)
     }
   }
 }
