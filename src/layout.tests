@@ -28,6 +28,7 @@ test "says what's wrong with a layout, and on which line" {
   expect refusal("region 8\na 0 4 4") == (2, :bad_line)
   expect refusal("region 8\na -1 4") == (2, :bad_number("-1"))
   expect refusal("region 8\na\u{1b}[2J 0 4") == (2, :unprintable_name)
+  expect refusal("region 8\na\u{202e}b 0 4") == (2, :unprintable_name)
   expect refusal("region 8\na 0 4\na 4 4") == (3, :repeated_name("a"))
   expect refusal("region 8\na 0 0") == (2, :empty_block("a"))
   expect refusal("region 8\na 5 4") == (2, :outside_region("a"))

@@ -83,6 +83,32 @@ test "the printed steps are the verified ones, and the summary adds them up" (se
   expect_to_read_back(random_migration(seed)) catch planner.Impossible(_) {}
 }
 
+test "the heading gives each block's offsets, and the blocks in its way" (seed: Int) {
+  migration = random_migration(seed)
+  text = listing(migration) catch planner.Impossible(_) { return }
+  lines = text.lines()
+  for index, move in migration.moves {
+    in_the_way = migration.moves
+      .filter(other => {
+        other != move and other.from < move.to + move.size and move.to < other.from + other.size
+      })
+      .sorted_by(other => other.from)
+      .map(other => other.name)
+
+    travel = "# {move.name} goes from {move.from} to {move.to}"
+    expect lines[index + 1]
+      == if move.from == move.to {
+        "# {move.name} stays at {move.to}"
+      } else if in_the_way.is_empty() {
+        travel
+      } else {
+        "{travel}, obstructed by {in_the_way.join(", ")}"
+      }
+  }
+}
+
+expect listing(drawn("a.", ".a")).contains("\n# cost: 1 byte in 1 step\n")
+
 test "a long listing loses nothing between its parts" {
   before = layout.parse("region 2000\na 0 1000\nb 1000 1000")
   after = layout.parse("region 2000\nb 0 1000\na 1000 1000")

@@ -20,6 +20,12 @@ test "refuses layouts that don't describe the same blocks" {
   expect mismatch("a.", "aa") == :sizes("a", 1, 2)
 }
 
+test "a refusal says which layout has which size" {
+  expect mismatch("a.", "a..")?.message()
+    == "the region's size is 2 in the old layout, but 3 in the new one"
+  expect mismatch("a.", "aa")?.message() == "a's size is 1 in the old layout, but 2 in the new one"
+}
+
 test "a move is obstructed by just the other blocks that lie on its target" (seed: Int) {
   migration = random_migration(seed)
   for index, move in migration.moves {

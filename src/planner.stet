@@ -261,7 +261,8 @@ fn Planner.make_room(edit self, migration: Migration, piece: Piece, parking: Par
   @vacate(Span { start: from, end: from + size })
 }
 
-pub fn plan(migration: Migration) -> List<Step> {
+// It uses no clock, no random numbers and no other port, so its answer is always the same.
+pub fn plan(migration: Migration) -> List<Step> uses nothing {
   claim fails == rules.is_stuck(migration)
 
   parking = Parking(migration)

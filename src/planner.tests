@@ -1,3 +1,5 @@
+import random
+import ./layout
 import ./model
 import ./program
 import ./samples { drawn, random_migration }
@@ -52,6 +54,8 @@ test "scratch is spared if it would hold no more than the gap" {
 test "only what's in the way is parked, however much room there is" {
   expect outline(drawn("abbbbbb", "bbbbbba", scratch: 99))
     == ["park 0 7 1 forward", "move 1 0 6 forward", "unpark 7 6 1 forward"]
+  expect outline(drawn("bbbbbbac", "cabbbbbb", scratch: 99))
+    == ["park 6 8 2 forward", "move 0 2 6 backward", "unpark 9 0 1 forward", "unpark 8 1 1 forward"]
 }
 
 test "one park can carry several blocks" {
@@ -89,8 +93,16 @@ fn expect_a_good_plan(migration: Migration) {
 
   steps = verifier.verify(migration, plan(migration)).steps
   expect model.broken_rule(migration, steps) is none
-  for step in steps {
-    if step.kind == :park { expect_to_park_in_the_best_place(migration, step) }
+  for index, step in steps {
+    if step.kind != :park { continue }
+    expect_to_park_in_the_best_place(migration, step)
+
+    // A park clears some of the target of the block that it names, and that block moves in next.
+    move = migration.moves[step.block]
+    expect move.to <= step.from and step.from + step.size <= move.to + move.size
+    next = steps[index + 1]
+    expect next.block == step.block
+    expect next.to <= step.from and step.from + step.size <= next.to + next.size
   }
 
   // Each byte that has to move is copied once, or twice if it's parked.
@@ -148,6 +160,18 @@ test "if no blocks obstruct each other in a cycle, each takes one copy" {
       }
     }
   }
+}
+
+test "the order of a layout's lines doesn't change the program" (seed: Int) {
+  migration = random_migration(seed)
+  steps = plan(migration) catch _ { return }
+  var rng = random.new(seed), moves = migration.moves
+  var before = "region {migration.region_size}\n", after = "region {migration.region_size}\n"
+  rng.shuffle(edit moves)
+  for move in moves { before.add("{move.name} {move.from} {move.size}\n") }
+  rng.shuffle(edit moves)
+  for move in moves { after.add("{move.name} {move.to} {move.size}\n") }
+  expect plan(Migration(layout.parse(before), layout.parse(after), migration.scratch_size)) == steps
 }
 
 fn magnified(picture: Str) -> Text { picture.char_list().map(c => "{c}".repeat(8)).join("") }
