@@ -123,7 +123,6 @@ pub fn Migration.new(before: Layout, after: Layout, scratch_size: Size) -> Migra
 
   var sources = List<Size?>.filled(after.blocks.size, none), by_source = List<Size>()
   for paired, block in before.blocks {
-    invariant sources.size == after.blocks.size
     invariant by_source.size == paired
     invariant every k, i in by_source { indexes.get(before.blocks[k].name) == i }
     invariant every i, source in sources {

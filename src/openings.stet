@@ -75,7 +75,6 @@ fn stretches_of(migration: Migration) -> List<Stretch> {
 
     end = move.to + move.size
     proof no_targets(moves, reached, move.to)
-    proof all_targets(moves, move.to, end)
     if edit stretches.last() is some(last) and last.end == move.to {
       last.end = end
     } else {
@@ -115,10 +114,7 @@ fn Openings.targets_below(self, end: Int) -> Int {
   claim result == count_targets(@migration.moves, end)
 
   below = @stretches.partition_point(stretch => stretch.start < end)
-  last = @stretches[..below].last() else {
-    proof no_targets(@migration.moves, 0, end)
-    return 0
-  }
+  last = @stretches[..below].last() else return 0
 
   proof all_targets(@migration.moves, last.start, min(end, last.end))
   proof no_targets(@migration.moves, min(end, last.end), end)
@@ -132,7 +128,6 @@ fn Openings.targets_in(self, start: Int, size: Int) -> Int {
   claim result
     == count_targets(moves, min(start + size, end)) - count_targets(moves, min(start, end))
 
-  proof no_targets(moves, min(start, end), start)
   proof no_targets(moves, min(start + size, end), start + size)
   @targets_below(start + size) - @targets_below(start)
 }

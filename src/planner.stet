@@ -67,15 +67,7 @@ fn gaps(spans: [Span], region_size: Int) -> List<Span> {
   claim every gap in result { gap.end == region_size or is_in_any(spans, gap.end) }
 
   var found = List<Span>(), start = 0
-  for done, span in spans {
-    invariant every at in 0..start { is_in_any(spans[..done], at) or is_in_any(found, at) }
-    invariant every gap in found { is_in_any(spans, gap.end) }
-    invariant start == if done == 0 { 0 } else { spans[done - 1].end }
-    invariant every gap in found { 0 <= gap.start < gap.end <= start }
-    invariant every gap in found {
-      every at in gap.start..gap.end { not is_in_any(spans, at) }
-    }
-
+  for span in spans {
     if start < span.start { found.push(Span { start, end: span.start }) }
     start = span.end
   }
@@ -109,19 +101,6 @@ fn Parking.new(migration: Migration) -> Parking {
   targets = migration.moves.map(move => target_of(move))
   all_gaps = gaps(targets, region_size)
   prove every at: Int { is_in_any(targets, at) == is_target(migration.moves, at) }
-  prove every other: Span {
-    if is_gap(migration, other) and other.start < other.end {
-      any found in all_gaps { found.start <= other.start and other.end <= found.end }
-    }
-  } by {
-    prove not is_target(migration.moves, other.start)
-    prove is_in_any(all_gaps, other.start)
-    prove every found in all_gaps {
-      if found.start <= other.start < found.end { other.end <= found.end }
-    } by {
-      prove found.end == region_size or is_target(migration.moves, found.end)
-    }
-  }
 
   Parking {
     widest_gap: all_gaps.max_by(gap => gap.size()) else Span { start: 0, end: 0 },

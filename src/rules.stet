@@ -88,9 +88,9 @@ pub proof fn nothing_works_when_stuck(migration: Migration, steps: [Step]) {
   claim any move in migration.moves { not ends_intact(move, steps) }
 
   if every move in migration.moves { ends_intact(move, steps) } {
+    // The targets fill the region, so every address has to end up with a different byte.
     prove are_all_different(steps, migration.region_size)
     changed_nothing(steps, migration.region_size)
-    prove every move in migration.moves { origin(steps, move.to) == move.from }
   }
 }
 
@@ -112,7 +112,6 @@ proof fn changed_nothing(steps: [Step], end: Int) {
   if steps.last() is some(last) {
     earlier = steps[..steps.size - 1]
     step_changed_nothing(earlier, last, end, last.size)
-    prove every at in 0..end { origin(steps, at) == origin(earlier, at) }
     changed_nothing(earlier, end)
   }
 }
@@ -132,6 +131,5 @@ proof fn step_changed_nothing(earlier: [Step], step: Step, end: Int, count: Int)
   if count > 0 {
     offset = if step.direction == :forward { count - 1 } else { step.size - count }
     prove step.source_of(count, step.to + offset) == step.source_of(count, step.from + offset)
-    prove step.from == step.to
   }
 }

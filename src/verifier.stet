@@ -106,11 +106,6 @@ fn lift_all(edit memory: Memory, start: Int, end: Int, edit runs: List<Run>) {
   runs.clear()
   var next = start
   while next < end {
-    invariant every at in start..next { (old memory).is_used(at) }
-    invariant every at: Int {
-      memory.is_used(at) == ((old memory).is_used(at) and not (start <= at < next))
-    }
-
     run = memory.lift(next, end) else fail Flaw.reads_free_byte
     runs.push(run)
     next = run.end

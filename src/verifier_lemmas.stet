@@ -87,17 +87,6 @@ proof fn step_keeps_targets(
   }
 
   claim targets_are_right_or_untouched(migration, after, earlier + [step])
-
-  prove every at: Int {
-    origin(earlier + [step], at)
-      == origin(earlier, if step.writes(at) { at - step.to + step.from } else { at })
-  }
-
-  prove every at: Int {
-    if not step.reads(at) and not step.writes(at) and rules.is_only_copy(migration, earlier, at) {
-      rules.is_only_copy(migration, earlier + [step], at)
-    }
-  }
 }
 
 // In a safe direction, copying a byte at a time is the same as copying them all at once.
