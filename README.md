@@ -65,19 +65,43 @@ and an allowance that are too, move at least N bytes a step.
 
 ## What's proved, and what isn't
 
-The planner isn't proved. Instead, **every plan is checked on every run**, and if one ever failed,
-the command would panic without printing it. **The check is proved:** any program that it accepts,
-when it's run a byte at a time in its stated directions,
+The planner's steps aren't proved. Instead, **every plan is checked on every run**, and if one ever
+failed, the command would panic without printing it. **The check is proved.** Any program that it
+accepts, when it's run a byte at a time in its stated directions,
 
+- never overwrites the only copy of a block's byte, even partway through a step,
 - leaves every block intact at its target,
-- so never overwrites the only copy of a block's byte,
-- never writes to a block that's already in place, and
-- stays inside the region and the scratch allowance.
+- never writes to a block that's already in place,
+- stays inside the region and the scratch allowance,
+- parks only when no direct move can proceed, which is when each byte of every target either is
+  right already or holds the only copy of a needed byte, and
+- takes every byte of a `move` or an `unpark` to its target, in the block that the step names.
 
-That bytes are parked only when no direct move can proceed is checked on every run too, but that
-part of the check is only tested.
+src/rules.stet says each of those exactly. These are proved too:
 
-These are only tested: reading and pairing the layouts, that a plan is found whenever one exists,
-and that the printed steps, obstructions and cost are right. The tests compare with a byte-by-byte
-model, on every arrangement of a few small blocks and on random ones, and test/replay.py runs large
-printed programs on real bytes.
+- **The blocks are the ones in your files.** A layout that's accepted has the region size and just
+  the blocks that its text lists. They fit, don't overlap and have different names. Two layouts are
+  paired just when they have the same region size and the same names with the same sizes, and each
+  block then moves from its own offset in OLD to its own in NEW. The program that's handed to the
+  printer was verified for those blocks, and for the allowance that was given.
+- **"No program exists" is true.** The planner says so just when a block has to move, the region is
+  full and there's no scratch. No program of copies inside the region could do it then.
+- **A block's obstructions** are just the other blocks that start out on its target.
+- **The figure for scratch used** reaches the highest byte of scratch that a step writes, and no
+  further.
+- **The gap that the planner picks** is the new layout's widest.
+
+The proofs begin at the parsed command line and the text that was read, and stop before anything is
+turned back into text. They assume that the program is run to its end, and that nothing else writes
+to the region or to scratch meanwhile. They don't rule out a panic, or running out of memory. So
+these are only tested:
+
+- that a valid layout is accepted, and what a refusal says,
+- that the planner finishes, with a plan that passes the check, whenever a program exists,
+- how much it parks, that it uses that gap unless scratch would hold more, that a block takes one
+  copy if there's no cycle, and that aligned blocks move in aligned steps,
+- that the printed text says what was verified, and that its cost and parked bytes add up, and
+- the command line and the exit codes.
+
+The tests compare with a byte-by-byte model, on every arrangement of a few small blocks and on
+random ones. They read the listings back, and test/replay.py runs large ones on real bytes.
