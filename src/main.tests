@@ -7,6 +7,8 @@ fn with_tool(scene: fn()) {
     ("new", "region 32\nfaults 0 16\ntrips 16 16\n"),
     ("overlapping", "region 32\nfaults 0 16\ntrips 15 16\n"),
     ("misspelled", "region 32\nfault 0 16\ntrips 16 16\n"),
+    ("old_cr", "region 32\r# name offset size\rtrips 0 16\rfaults 16 16\r"),
+    ("new_cr", "region 32\r# name offset size\rfaults 0 16\rtrips 16 16\r"),
   ]
   scenarios.run(main, autostart: false, files: files.map(x => (x.0, x.1.bytes)), scene)
 }
@@ -54,6 +56,13 @@ test "prints no steps if there's no plan, or the input is wrong" with scenarios 
       == refusal(2, "--scratch: `4k` isn't a number from 0 to 2^56, in decimal or 0x hex")
     expect run_command("old").exit_code == 2
     expect run_command("--help").stdout.contains("usage")
+  })
+}
+
+test "layouts whose lines end in CR aren't taken for empty ones" with scenarios {
+  with_tool(() => {
+    expect run_command("old_cr new_cr --scratch 16")
+      == refusal(2, "old_cr:1: a line has to end with LF or CR LF")
   })
 }
 
