@@ -50,6 +50,40 @@ test "accepts just the layouts whose blocks each have bytes of their own" (
   expect (refusal(text) is none) == fits
 }
 
+// Each of Unicode's line endings, and two that converting a file can leave.
+table Ending   | text: Str  | is_read: Bool {
+  lf           | "\n"       | true
+  cr_lf        | "\r\n"     | true
+  cr_cr_lf     | "\r\r\n"   | true
+  lf_cr        | "\n\r"     | true
+  cr           | "\r"       | false
+  vertical_tab | "\u{b}"    | false
+  form_feed    | "\u{c}"    | false
+  next_line    | "\u{85}"   | false
+  line         | "\u{2028}" | false
+  paragraph    | "\u{2029}" | false
+}
+
+table Comment | text: Str {
+  absent      | ""
+  empty       | "#"
+  worded      | " # café\tlog "
+}
+
+test "no line ending can hide a block" (breaks: List<(Comment, Ending)>) {
+  var text = "region {breaks.size}", blocks = List<Block>()
+  for i, (comment, ending) in breaks {
+    text.add("{comment.text}{ending.text}b{i} {i} 1")
+    blocks.push(Block { name: "b{i}", offset: i, size: 1 })
+  }
+
+  if breaks.find_where(((_, ending)) => not ending.is_read) is some(index) {
+    expect refusal(text)?.0 == index + 1
+  } else {
+    expect parse(text).blocks == blocks
+  }
+}
+
 test "damaged text is read or refused, and never panics" (position: u8, new_byte: u8) {
   var text = copy "region 0x20 # v1\ntrips 0 16\nfaults 16 16\n".bytes
   text[Int(position) % text.size] = new_byte
