@@ -35,9 +35,9 @@ That prints:
     gps     2560    1408
 
 Both layouts have to give the same region size, and the same blocks with the same sizes, in any
-order. A name is one word, a block has at least one byte, and `#` begins a comment. Numbers go up to
-2^56, in decimal or `0x` hex. `--scratch` is how many bytes outside the region may be used, and is 0
-by default.
+order. A name is one word, a block has at least one byte, and `#` begins a comment. Lines have to end
+with LF or CR LF. Numbers go up to 2^56, in decimal or `0x` hex. `--scratch` is how many bytes
+outside the region may be used, and is 0 by default.
 
 ## Programs
 

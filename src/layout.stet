@@ -29,6 +29,7 @@ pub spec fn have_different_names(blocks: [Block]) -> Bool {
 pub type Problem =
   | no_region
   | bad_line
+  | bad_line_ending
   | bad_number(Text)
   | unprintable_name
   | repeated_name(Text)
@@ -42,6 +43,7 @@ pub fn Problem.message(self) -> Text {
   match self {
     :no_region => "a layout has to begin with `region SIZE`"
     :bad_line => "expected `NAME OFFSET SIZE`"
+    :bad_line_ending => "a line has to end with LF or CR LF"
     :bad_number(word) => "`{word}` isn't a number from 0 to 2^56, in decimal or 0x hex"
     :unprintable_name => "the name has an unprintable character"
     :repeated_name(name) => "{name} is listed twice"
@@ -108,6 +110,11 @@ fn read_block(words: [Str], region_size: Size) -> Block {
   block
 }
 
+// Says whether an editor might show this as several lines. A comment in one would hide the rest.
+fn has_line_break(line: Str) -> Bool {
+  line.trim().chars.any(c => c is '\r' | '\u{b}' | '\u{c}' | '\u{85}' | '\u{2028}' | '\u{2029}')
+}
+
 pub fn parse(text: Str) -> Layout {
   claim if succeeds { result.is_given_by(text) }
 
@@ -130,6 +137,7 @@ pub fn parse(text: Str) -> Layout {
     }
 
     line_number = index + 1
+    if has_line_break(line) { fail Invalid { line_number, problem: :bad_line_ending } }
     words = line.cut('#').0.words().list()
     if words.is_empty() { continue }
     {
