@@ -29,6 +29,12 @@ test "a block isn't cut if waiting will clear its whole target" {
     == ["move 4 6 1 forward", "move 7 8 1 forward", "move 5 7 1 forward", "move 0 3 3 forward"]
 }
 
+test "a narrow hole isn't threaded through a large block that's about to slide" {
+  before = layout.parse("region 20024\na 8 10000\nb 10011 10000\nc 20011 13")
+  after = layout.parse("region 20024\nc 0 13\na 13 10000\nb 10013 10000")
+  expect outline(Migration(before, after, 0)).size == 4
+}
+
 test "blocks that obstruct each other go in pieces, if that needs no parking" {
   expect outline(drawn("aabb.", ".bbaa"))
     == ["move 1 4 1 forward", "move 2 1 2 forward", "move 0 3 1 forward"]

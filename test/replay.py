@@ -58,9 +58,9 @@ def blocks(count, longest):
     return [(f"b{i}", rng.randint(1, longest)) for i in range(count)]
 
 
-# A full region of about 16 MB, shuffled.
+# A full region of about 16 MB, shuffled. If holes that were split stay apart, it takes more steps.
 old = blocks(200, 160_000)
-replay(old, rng.sample(old, len(old)), 4096)
+assert replay(old, rng.sample(old, len(old)), 4096) <= 450_000
 
 # Every block slides up by one byte, so each waits for the next.
 old = blocks(200_000, 40)
