@@ -3,12 +3,23 @@
 ## Open questions
 - **Is "no direct move can proceed" about bytes or about whole blocks?** We take the stricter
   reading, which satisfies both: nothing is parked while even one byte could go straight to its
-  target. That has a price. If the only free space is a few bytes wide, blocks can be threaded
-  through it a few bytes a step, though parking a whole block would make a far shorter program.
+  target. Its price can be high. Swapping two 8 MB blocks with 64 KB of scratch takes 384 steps in a
+  full region, but 16.8 million steps and 1.7 GB of memory if one spare byte moves from the region's
+  end to its start. Reading it as whole blocks would allow a short program that copies more bytes.
+- **Does the number of steps matter, or only the bytes?** The spec's cost is bytes, so the planner
+  doesn't search for a short program, and doesn't stop at any length. Reversing four blocks of 4096
+  bytes, 16 bytes, 16 MB and 4100 bytes, in a full region with 8 KB of scratch, takes 4.2 million
+  steps. Parking 12 more bytes would take 5, and keep every rule that must hold. The planner could
+  try several parks and keep the best, which is slower, or refuse a program above a given length.
 - **May a block be added, dropped or resized?** The spec speaks only of moving blocks, so all three
   are refused. Guessing that a block is dead could destroy it.
 - **Does a program have to survive a power cut?** The spec doesn't ask for that, so we assume that
-  it runs to its end.
+  it runs to its end. If it doesn't, blocks are left in pieces, and running it again from the top
+  destroys data. Resuming would need a saved position, scratch that survives the cut, and no step
+  that overlaps its own source.
+- **Should a number with leading zeros be refused?** `00000100` is read as one hundred. If it came
+  from a linker map, where it's hex, the program is for the wrong offsets and nothing warns of it.
+  Refusing it would also refuse decimal columns that are padded with zeros.
 
 ## Rules that must always hold
 1. No step overwrites the only copy of a byte that's still needed.

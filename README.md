@@ -39,12 +39,16 @@ order. A name is one word, a block has at least one byte, and `#` begins a comme
 with LF or CR LF. Numbers go up to 2^56, in decimal or `0x` hex. `--scratch` is how many bytes
 outside the region may be used, and is 0 by default.
 
+List everything that has to be kept, even if it doesn't move. Any other byte counts as free, and may
+be overwritten.
+
 ## Programs
 
 Each line that isn't a comment is a copy, `KIND FROM TO SIZE DIRECTION`. Run them in order. A
 `forward` copy starts with its lowest byte and a `backward` one with its highest. A `move` takes
 bytes straight to their target, a `park` puts them aside, and an `unpark` takes them on from there.
-A listing that doesn't end with the `# verified` line was cut short.
+A listing that doesn't end with the line `# verified on labeled memory` was cut short. A program
+that's interrupted can't be run again from the top.
 
 The cost is the bytes copied: once for each byte that has to move, and once more if it's parked.
 One spare byte, in a gap or in scratch, is enough for any plan.
@@ -58,10 +62,14 @@ One spare byte, in a gap or in scratch, is enough for any plan.
 
 Time and memory depend on the number of blocks and steps, and not on the region's size. A step takes
 a few microseconds and about 100 bytes, so shuffling 50 blocks in a full 1 GB region with 64 KB of
-scratch takes a second. But nothing is parked while any byte can move directly, so a narrow gap, or
-offsets that differ by only a few bytes, can force a step for every byte or two. A gigabyte moved
-that way won't fit in memory. Blocks that are aligned to N bytes, in offset and size, with a region
-and an allowance that are too, move at least N bytes a step.
+scratch takes a second or two.
+
+**Look at the number of steps before you use a program.** Nothing is parked while any byte can move
+directly, so a narrow gap, or offsets that differ by only a few bytes, can take a step for every
+byte or two, however much scratch there is. Sometimes a far shorter program exists, but the planner
+doesn't search for it. A gigabyte moved that way uses up the machine's memory before anything is
+printed. Blocks that are aligned to N bytes, in offset and size, with a region and an allowance that
+are too, move at least N bytes a step.
 
 ## What's proved, and what isn't
 
@@ -97,9 +105,11 @@ to the region or to scratch meanwhile. They don't rule out a panic, or running o
 these are only tested:
 
 - that a valid layout is accepted, and what a refusal says,
+- that a line break other than LF or CR LF can't hide a block inside a comment,
 - that the planner finishes, with a plan that passes the check, whenever a program exists,
-- how much it parks, that it uses that gap unless scratch would hold more, that a block takes one
-  copy if there's no cycle, and that aligned blocks move in aligned steps,
+- how much it parks and how many steps it takes, that it uses that gap unless scratch would hold
+  more, that a block takes one copy if there's no cycle, and that aligned blocks move in aligned
+  steps,
 - that the printed text says what was verified, and that its cost and parked bytes add up, and
 - the command line and the exit codes.
 
