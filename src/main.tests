@@ -1,6 +1,10 @@
 // These tests run the real main on a simulated machine.
 import server/scenarios { CommandResult, run_command, start_command }
 
+fn with_files(files: [(Str, Str)], scene: fn()) {
+  scenarios.run(main, autostart: false, files: files.map(x => (x.0, x.1.bytes)), scene)
+}
+
 fn with_tool(scene: fn()) {
   files = [
     ("old", "region 32\ntrips 0 16\nfaults 16 16\n"),
@@ -10,7 +14,7 @@ fn with_tool(scene: fn()) {
     ("old_cr", "region 32\r# name offset size\rtrips 0 16\rfaults 16 16\r"),
     ("new_cr", "region 32\r# name offset size\rfaults 0 16\rtrips 16 16\r"),
   ]
-  scenarios.run(main, autostart: false, files: files.map(x => (x.0, x.1.bytes)), scene)
+  with_files(files, scene)
 }
 
 test "prints a verified program" with scenarios {
@@ -63,6 +67,48 @@ test "layouts whose lines end in CR aren't taken for empty ones" with scenarios 
   with_tool(() => {
     expect run_command("old_cr new_cr --scratch 16")
       == refusal(2, "old_cr:1: a line has to end with LF or CR LF")
+  })
+}
+
+fn refusal_of_zeros(place: Str, number: Str) -> CommandResult {
+  refusal(2, "{place}: `{number}` is padded with zeros: write `0x` for hex, or drop the zeros")
+}
+
+test "a number that's padded with zeros is refused, wherever it is" with scenarios {
+  files = [
+    ("old", "region 4096\ncfg 0 16\n"),
+    ("new", "region 4096\ncfg 512 16\n"),
+    ("old_map", "region 4096\ncfg 00000100 16\n"),
+    ("new_map", "region 4096\ncfg 00000200 16\n"),
+    ("size", "region 4096\ncfg 512 016\n"),
+    ("region", "region 04096\ncfg 0 16\n"),
+  ]
+  with_files(files, () => {
+    expect run_command("old_map new_map") == refusal_of_zeros("old_map:2", "00000100")
+    expect run_command("old size") == refusal_of_zeros("size:2", "016")
+    expect run_command("region new") == refusal_of_zeros("region:1", "04096")
+    expect run_command("old new --scratch 0100") == refusal_of_zeros("--scratch", "0100")
+  })
+}
+
+test "zeros are fine alone, after 0x, and in a name" with scenarios {
+  files = [
+    ("old", "region 0x00001000\n007 0 16\ncfg 0x00000100 0x010\n"),
+    ("new", "region 4096\n007 0 16\ncfg 0x00000200 16\n"),
+  ]
+  expected = """
+    # region 4096 bytes, scratch allowance 0 bytes
+    # 007 stays at 0
+    # cfg goes from 256 to 512
+    move   region+256   region+512   16   forward  # cfg
+    # cost: 16 bytes in 1 step
+    # parked: 0 bytes
+    # scratch used: 0 bytes
+    # verified on labeled memory
+
+    """
+  with_files(files, () => {
+    expect run_command("old new --scratch 0") == CommandResult { stdout: expected }
   })
 }
 
