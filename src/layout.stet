@@ -58,8 +58,10 @@ spec fn entries_in(lines: [Str]) -> [List<List<u8>>] {
   lines.map(line => line.cut('#').0.word_list()).filter(words => words.size > 0)
 }
 
+// Only hex may be padded with zeros, since its 0x leaves no doubt about which base is meant.
 pub spec fn spells(word: [u8], number: Int) -> Bool {
-  number == if word.starts_with("0x") { word[2..].parse_digits(16) } else { word.parse_digits(10) }
+  if word.starts_with("0x") { return number == word[2..].parse_digits(16) }
+  number == word.parse_digits(10) and (word.size == 1 or not word.starts_with("0"))
 }
 
 spec fn gives_region(entry: [List<u8>], size: Int) -> Bool {

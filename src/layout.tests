@@ -37,6 +37,22 @@ test "says what's wrong with a layout, and on which line" {
 
 type Small = Int where 0 <= it <= 9
 
+test "a decimal number is read just when it's written as a listing would print it" (
+  zeros: Small,
+  number: Size,
+) {
+  digits = "0".repeat(zeros) + "{number}"
+  if zeros == 0 {
+    expect parse("region {digits}").region_size == number
+  } else {
+    expect refusal("region {digits}")?.0 == 1
+    expect refusal("region 0x100000000000000\na {digits} 1")?.0 == 2
+    expect refusal("region 0x100000000000000\na 0 {digits}")?.0 == 2
+  }
+
+  expect parse("region 0x{"0".repeat(zeros)}{number.hex(1)}").region_size == number
+}
+
 test "accepts just the layouts whose blocks each have bytes of their own" (
   places: List<(Small, Small)>,
 ) {
