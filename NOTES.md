@@ -17,9 +17,6 @@
   it runs to its end. If it doesn't, blocks are left in pieces, and running it again from the top
   destroys data. Resuming would need a saved position, scratch that survives the cut, and no step
   that overlaps its own source.
-- **Should a number with leading zeros be refused?** `00000100` is read as one hundred. If it came
-  from a linker map, where it's hex, the program is for the wrong offsets and nothing warns of it.
-  Refusing it would also refuse decimal columns that are padded with zeros.
 
 ## Rules that must always hold
 1. No step overwrites the only copy of a byte that's still needed.
@@ -29,6 +26,8 @@
 5. Every step stays inside the region and the scratch allowance.
 6. The printed program is the one that was verified, and its printed cost is the bytes that it copies.
 7. A move is called impossible only if no program of copies could make it.
+8. A number that might be hex without its `0x`, because it's padded with zeros, never yields a
+   program.
 
 ## Other rules
 - If no blocks obstruct each other in a cycle, each block that moves takes exactly one copy.

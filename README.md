@@ -36,8 +36,9 @@ That prints:
 
 Both layouts have to give the same region size, and the same blocks with the same sizes, in any
 order. A name is one word, a block has at least one byte, and `#` begins a comment. Lines have to end
-with LF or CR LF. Numbers go up to 2^56, in decimal or `0x` hex. `--scratch` is how many bytes
-outside the region may be used, and is 0 by default.
+with LF or CR LF. Numbers go up to 2^56, in decimal or `0x` hex. A decimal number that's padded
+with zeros, such as `00000100`, is refused, since it might be hex from a linker map. `--scratch` is
+how many bytes outside the region may be used, and is 0 by default.
 
 List everything that has to be kept, even if it doesn't move. Any other byte counts as free, and may
 be overwritten.
@@ -92,6 +93,8 @@ src/rules.stet says each of those exactly. These are proved too:
   paired just when they have the same region size and the same names with the same sizes, and each
   block then moves from its own offset in OLD to its own in NEW. The program that's handed to the
   printer was verified for those blocks, and for the allowance that was given.
+- **No program comes from a decimal number that's padded with zeros,** whether it's a region size,
+  an offset, a size or the allowance.
 - **"No program exists" is true.** The planner says so just when a block has to move, the region is
   full and there's no scratch. No program of copies inside the region could do it then.
 - **A block's obstructions** are just the other blocks that start out on its target.

@@ -31,6 +31,7 @@ pub type Problem =
   | bad_line
   | bad_line_ending
   | bad_number(Text)
+  | padded_number(Text)
   | unprintable_name
   | repeated_name(Text)
   | empty_block(Text)
@@ -45,6 +46,7 @@ pub fn Problem.message(self) -> Text {
     :bad_line => "expected `NAME OFFSET SIZE`"
     :bad_line_ending => "a line has to end with LF or CR LF"
     :bad_number(word) => "`{word}` isn't a number from 0 to 2^56, in decimal or 0x hex"
+    :padded_number(word) => "`{word}` is padded with zeros: write `0x` for hex, or drop the zeros"
     :unprintable_name => "the name has an unprintable character"
     :repeated_name(name) => "{name} is listed twice"
     :empty_block(name) => "{name} has no bytes"
@@ -88,25 +90,34 @@ pub spec fn Layout.is_given_by(self, text: Str) -> Bool {
     })
 }
 
-// Reads a count of bytes, in decimal or in hex after 0x.
-pub fn parse_size(word: Str) -> Size? {
-  claim if result is some(size) { spells(word, size) }
-
-  hex_digits = word.strip_prefix("0x") else return Size.of(try word.parse_digits(10))
-  Size.of(try hex_digits.parse_digits(16))
+// Says whether this is decimal digits that might be hex, as they would be in a linker map.
+fn is_padded(word: Str) -> Bool {
+  word.size > 1 and word.starts_with("0") and word.bytes.all(byte => byte.is_digit())
 }
 
-fn read_size(word: Str) -> Size { parse_size(word) else fail Problem.bad_number(word) }
+// Reads a count of bytes, in decimal or in hex after 0x.
+pub fn parse_size(word: Str) -> Size {
+  claim if succeeds { spells(word, result) }
+
+  if is_padded(word) { fail Problem.padded_number(word) }
+  number = if word.strip_prefix("0x") is some(hex_digits) {
+    hex_digits.parse_digits(16)
+  } else {
+    word.parse_digits(10)
+  }
+
+  Size.of(number else fail Problem.bad_number(word)) else fail Problem.bad_number(word)
+}
 
 fn read_region_size(words: [Str]) -> Size {
   ["region", size] = words else fail Problem.no_region
-  read_size(size)
+  parse_size(size)
 }
 
 fn read_block(words: [Str], region_size: Size) -> Block {
   [name, offset, size] = words else fail Problem.bad_line
   if name.char_list().any(c => c.is_unsafe_to_print()) { fail Problem.unprintable_name }
-  block = Block { name, offset: read_size(offset), size: read_size(size) }
+  block = Block { name, offset: parse_size(offset), size: parse_size(size) }
   if block.size == 0 { fail Problem.empty_block(name) }
   if block.end() > region_size { fail Problem.outside_region(name) }
   block

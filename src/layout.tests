@@ -12,8 +12,12 @@ expect parse("region 4\nregion 1 2").blocks == [Block { name: "region", offset: 
 
 expect parse_size("0x100000000000000") == 1 << 56
 
-expect parse_size(each("", "0x", "-1", "+1", "1k", "0x100000000000001", "99999999999999999999"))
-  is none
+expect parse_size(
+  each("", "0x", "-1", "+1", "1k", "0x100000000000001", "99999999999999999999")
+) fails :bad_number(_)
+
+expect parse_size(each("00", "010", "099999999999999999999")) fails :padded_number(_)
+expect parse_size(each("000001a0", "00x10", "0X10")) fails :bad_number(_)
 
 fn refusal(text: Str) -> (Int, Problem)? {
   _ = parse(text) catch invalid { return (invalid.line_number, invalid.problem) }

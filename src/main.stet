@@ -44,8 +44,9 @@ fn read_migration(options: Options) -> Migration {
     }
   }
 
-  scratch_size = layout.parse_size(options.scratch)
-    else fail Failure.bad_input("--scratch: {layout.Problem.bad_number(options.scratch).message()}")
+  scratch_size = layout.parse_size(options.scratch) catch problem {
+    fail Failure.bad_input("--scratch: {problem.message()}")
+  }
 
   before = read_layout(options.before)
   after = read_layout(options.after)
