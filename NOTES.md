@@ -1,11 +1,6 @@
 # Notes
 
 ## Open questions
-- **Is "no direct move can proceed" about bytes or about whole blocks?** We take the stricter
-  reading, which satisfies both: nothing is parked while even one byte could go straight to its
-  target. Its price can be high. Swapping two 8 MB blocks with 64 KB of scratch takes 384 steps in a
-  full region, but 16.8 million steps and 1.7 GB of memory if one spare byte moves from the region's
-  end to its start. Reading it as whole blocks would allow a short program that copies more bytes.
 - **Does the number of steps matter, or only the bytes?** The spec's cost is bytes, so the planner
   doesn't search for a short program, and doesn't stop at any length. Reversing four blocks of 4096
   bytes, 16 bytes, 16 MB and 4100 bytes, in a full region with 8 KB of scratch, takes 4.2 million
@@ -22,7 +17,8 @@
 1. No step overwrites the only copy of a byte that's still needed.
 2. Every block ends intact at its target.
 3. A block that's already in place is never written.
-4. Bytes are parked only when no direct move can proceed.
+4. Bytes are parked only when every block that hasn't wholly arrived is obstructed: its target holds
+   the only copy of a byte of another block.
 5. Every step stays inside the region and the scratch allowance.
 6. The printed program is the one that was verified, and its printed cost is the bytes that it copies.
 7. A move is called impossible only if no program of copies could make it.

@@ -82,8 +82,8 @@ accepts, when it's run a byte at a time in its stated directions,
 - leaves every block intact at its target,
 - never writes to a block that's already in place,
 - stays inside the region and the scratch allowance,
-- parks only when no direct move can proceed, which is when each byte of every target either is
-  right already or holds the only copy of a needed byte, and
+- parks only when no direct move can proceed, which is when each block either has wholly arrived or
+  has the only copy of another block's byte on its target, and
 - takes every byte of a `move` or an `unpark` to its target, in the block that the step names.
 
 src/rules.stet says each of those exactly. These are proved too:

@@ -36,7 +36,7 @@ pub fn Memory.new() -> Memory {
   Memory { runs: sorted.SortedMap.new() }
 }
 
-fn Memory.last_run_before(self, end: Int) -> Run? {
+pub fn Memory.last_run_before(self, end: Int) -> Run? {
   claim if result is some(run) {
     run.start < end and @runs.entries().has(sorted.Entry { key: run.start, value: run })
   }
@@ -97,7 +97,7 @@ pub fn Memory.lift(edit self, start: Int, end: Int) -> Run? {
   }
 
   claim every at: Int, shift: Int {
-    if @has(at, shift) { (old self).has(at, shift) }
+    @has(at, shift) == ((old self).has(at, shift) and not (result is some(run) and run.covers(at)))
   }
 
   claim (result is not none) == (old self).is_used(start)

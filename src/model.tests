@@ -14,18 +14,19 @@ fn is_lost(migration: Migration, memory: [Int]) -> Bool {
   })
 }
 
-// A byte can move directly if it isn't at its target, and whatever is there isn't waiting to move.
+// A block can move directly if it hasn't wholly arrived, and its target doesn't hold the only copy
+// of a byte of another block.
 fn has_direct_move(migration: Migration, memory: [Int]) -> Bool {
-  var waiting = List<Int>(), targets = List<Int>()
-  for move in migration.moves {
-    for i in 0..move.size {
-      if memory[move.to + i] == move.from + i { continue }
-      waiting.push(move.from + i)
-      targets.push(move.to + i)
-    }
-  }
+  migration.moves.any(move => {
+    target = memory[move.to..move.to + move.size]
+    has_arrived = target == List.filled_by(move.size, i => move.from + i)
+    is_obstructed = target.any(label => {
+      migration.moves.any(other => other != move and other.from <= label < other.from + other.size)
+        and memory.count(held => held == label) == 1
+    })
 
-  targets.any(at => not waiting.has(memory[at]) or memory.count(label => label == memory[at]) > 1)
+    not has_arrived and not is_obstructed
+  })
 }
 
 // Returns the first rule that the program breaks.

@@ -36,7 +36,7 @@ pub spec fn stays_inside(step: Step, migration: Migration) -> Bool {
   }
 }
 
-// A step takes all of its bytes to their targets, unless it's a park and no byte could go there.
+// A step takes all of its bytes to their targets, unless it's a park and no block could move.
 pub spec fn parks_as_last_resort(migration: Migration, steps: [Step]) -> Bool {
   every index, step in steps {
     if step.kind == :park {
@@ -54,12 +54,18 @@ pub spec fn delivers(moves: [Move], earlier: [Step], step: Step) -> Bool {
   }
 }
 
-// Every target byte is either right already, or can't be overwritten without losing a needed byte.
+// A direct move is a whole block's. Every block that hasn't wholly arrived is obstructed.
 pub spec fn has_no_direct_move(migration: Migration, steps: [Step]) -> Bool {
   every move in migration.moves {
-    every at in move.to..move.to + move.size {
-      has_arrived(move, steps, at) or is_only_copy(migration, steps, at)
-    }
+    ends_intact(move, steps) or is_obstructed(move, migration, steps)
+  }
+}
+
+// The block's target holds the only copy of a byte of another block.
+pub spec fn is_obstructed(move: Move, migration: Migration, steps: [Step]) -> Bool {
+  any at in move.to..move.to + move.size {
+    is_only_copy(migration, steps, at)
+      and not (move.from <= origin(steps, at) < move.from + move.size)
   }
 }
 

@@ -3,8 +3,8 @@
 part verifier_lemmas
 
 import ./memory { Memory, Run }
-import ./migration { Migration, Move, is_source, is_target }
-import ./openings { Openings, moves_used_bytes }
+import ./migration { Migration, Move, is_source }
+import ./obstacles { Obstacles, cannot_move, keeps_other_labels }
 import ./program { Step, is_held, origin, was_always_held }
 import ./rules
 
@@ -14,7 +14,7 @@ pub table Flaw           | message: Str {
   writes_block_in_place  | "a step writes to a block that's already in place"
   reads_free_byte        | "a step copies a byte that isn't needed"
   overwrites_needed_byte | "a step overwrites the only copy of a byte that's needed"
-  parks_too_soon         | "a step parks bytes while a direct move could proceed"
+  parks_too_soon         | "a step parks bytes while a block has nothing in its way"
   misdescribed           | "a step doesn't do what its kind and its block say"
   not_intact             | "a block doesn't end intact at its target"
 }
@@ -82,6 +82,10 @@ fn lift_all(edit memory: Memory, start: Int, end: Int, edit runs: List<Run>) {
     if memory.has(at, shift) { (old memory).has(at, shift) }
   }
 
+  claim every at: Int, shift: Int {
+    if (old memory).has(at, shift) and not (start <= at < end) { memory.has(at, shift) }
+  }
+
   claim every run in runs { start <= run.start and run.end <= end }
   claim every run in runs {
     every at in run.start..run.end { (old memory).has(at, run.shift) }
@@ -124,6 +128,7 @@ fn apply(edit memory: Memory, step: Step, edit runs: List<Run>) {
   }
 
   claim if succeeds { moves_used_bytes(step, old memory, memory) }
+  claim if succeeds { keeps_other_labels(step, old memory, memory) }
 
   claim if succeeds { are_read_by(step, old memory, runs) and copies_at_once(step) }
 
@@ -152,6 +157,8 @@ fn apply(edit memory: Memory, step: Step, edit runs: List<Run>) {
         step.reads(at) or not (old memory).is_used(at)
       }
     }
+
+    invariant keeps_other_labels(step, old memory, memory)
 
     if not memory.place(run.moved_by(distance)) { fail Flaw.overwrites_needed_byte }
   }
@@ -186,24 +193,28 @@ pub fn verify(take migration: Migration, take steps: List<Step>) -> Verified {
   moves = migration.moves
   in_place = starting_memory(moves.filter(move => move.is_in_place()))
   var memory = starting_memory(moves)
-  var openings = Openings(migration, proof_only(memory))
+  var obstacles = Obstacles(moves)
   var runs = List<Run>()
   for done, step in steps {
     invariant is_labeled_truly(memory, steps[..done])
-    invariant openings.are_those_of(migration, memory)
-    invariant targets_are_right_or_untouched(migration, memory, steps[..done])
+    invariant obstacles.are_those_of(moves, memory)
+    invariant unshifted_are_untouched(migration, memory, steps[..done])
     invariant rules.parks_as_last_resort(migration, steps[..done])
 
     spec before = memory
     if not is_in_bounds(migration, step.from, step.size) { fail Flaw.out_of_bounds }
     if not is_in_bounds(migration, step.to, step.size) { fail Flaw.out_of_bounds }
     if not in_place.is_free(step.to, step.to + step.size) { fail Flaw.writes_block_in_place }
-    if step.kind == :park and not openings.is_empty(proof_only(memory)) { fail Flaw.parks_too_soon }
+    if step.kind == :park and not obstacles.allow_parking(moves, memory) {
+      fail Flaw.parks_too_soon
+    }
+
     apply(edit memory, step, edit runs)
     if not runs.all(run => is_as_described(moves, step, run)) { fail Flaw.misdescribed }
-    openings.record(step, proof_only(before), proof_only(memory))
+    obstacles.record(moves, step, proof_only(before), proof_only(memory))
     proof step_is_as_described(moves, steps[..done], step, before, runs)
-    proof step_keeps_targets(migration, steps[..done], step, before, memory)
+    proof step_keeps_untouched(migration, steps[..done], step, before, memory, runs)
+    proof parks_in_turn(migration, steps[..done], step, before)
     prove steps[..done + 1] == steps[..done] + [step]
   }
 

@@ -60,15 +60,38 @@ expect flaw(drawn("ab", "ba"), []) == :not_intact
 expect flaw(drawn("ab", "ab"), []) is none
 expect flaw(drawn("ab", "ab"), [step(:move, 0, 0, 1)]) == :writes_block_in_place
 
-test "parking has to wait until not even one byte can move" {
+test "parking has to wait until every block that has to move is obstructed" {
   migration = drawn("aabbc.", "bbaa.c", scratch: 2)
   direct: List<Step> = [step(:move, 4, 5, 1, 2)]
   swap: List<Step> = [step(:park, 0, 6, 2), step(:move, 2, 0, 2), step(:unpark, 6, 2, 2, 1)]
   expect flaw(migration, direct + swap) is none
   expect flaw(migration, swap + direct) == :parks_too_soon
 
-  one_at_a_time = [step(:park, 0, 6, 1), step(:park, 1, 7, 1)]
-  expect flaw(migration, direct + one_at_a_time) == :parks_too_soon
+  // One byte of a is still in b's way after the first park, but none is after the second.
+  one_at_a_time: List<Step> = [step(:park, 0, 6, 1), step(:park, 1, 7, 1)]
+  expect flaw(migration, direct + one_at_a_time + swap[1..]) is none
+  expect flaw(migration, direct + one_at_a_time + [step(:park, 2, 4, 1)]) == :parks_too_soon
+}
+
+test "bytes may be parked while only a part of a block could move" {
+  steps: List<Step> = [
+    step(:park, 3, 5, 1, 1),
+    step(:move, 0, 3, 2, 1),
+    step(:move, 2, 1, 1),
+    step(:unpark, 5, 2, 1),
+  ]
+  expect flaw(drawn("aabb.", ".bbaa", scratch: 1), steps) is none
+}
+
+test "a block isn't obstructed by its own bytes" {
+  sliding = each(("aabbccc.", "bbaa.ccc"), ("aabb.ccc", "bbaaccc."))
+  expect flaw(drawn(sliding.0, sliding.1, scratch: 2), [step(:park, 0, 8, 2)]) == :parks_too_soon
+}
+
+test "a block that has partly arrived still has to move" {
+  migration = drawn("aabbcc..", "bbaa..cc", scratch: 2)
+  part = each(step(:move, 4, 6, 1, 2), step(:move, 5, 7, 1, 2))
+  expect flaw(migration, [part, step(:park, 0, 8, 2)]) == :parks_too_soon
 }
 
 test "a step can't pass for another kind, or for another block's" {
@@ -110,5 +133,17 @@ test "a damaged program is refused, unless it still keeps every rule" (seed: Int
     }
 
     if flaw(migration, steps) is none { expect model.broken_rule(migration, steps) is none }
+  }
+}
+
+test "a park is refused just when the model finds a block that could move" (seed: Int) {
+  migration = random_migration(seed)
+  if migration.scratch_size == 0 { return }
+  planned = planner.plan(migration)
+  park = step(:park, 0, migration.region_size, 1)
+  for done in 0..=planned.size {
+    steps = planned[..done] + [park]
+    expect (flaw(migration, steps) == :parks_too_soon)
+      == (model.broken_rule(migration, steps) == "parked too soon")
   }
 }

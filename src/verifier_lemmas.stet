@@ -1,17 +1,22 @@
 // The terms and lemmas that lead from the verifier's checks to the rules.
 part of verifier
 
-// A used byte on a target is the one that belongs there, or else it has never been copied.
-spec fn targets_are_right_or_untouched(
-  migration: Migration,
-  memory: Memory,
-  steps: [Step],
-) -> Bool {
-  every move in migration.moves {
-    every at in move.to..move.to + move.size {
-      if memory.is_used(at) {
-        rules.has_arrived(move, steps, at) or rules.is_only_copy(migration, steps, at)
-      }
+// A byte whose label says that it's where it started has never been copied.
+spec fn unshifted_are_untouched(migration: Migration, memory: Memory, steps: [Step]) -> Bool {
+  every at: Int {
+    if memory.has(at, 0) { rules.is_only_copy(migration, steps, at) }
+  }
+}
+
+// The step reads only used bytes, and frees them. It writes only to those or to free ones.
+spec fn moves_used_bytes(step: Step, before: Memory, after: Memory) -> Bool {
+  every at: Int {
+    if step.reads(at) {
+      before.is_used(at) and after.is_used(at) == step.writes(at)
+    } else if step.writes(at) {
+      not before.is_used(at) and after.is_used(at)
+    } else {
+      after.is_used(at) == before.is_used(at)
     }
   }
 }
@@ -38,7 +43,10 @@ spec fn copies_at_once(step: Step) -> Bool {
 
 // What the proof needs of `is_as_described`.
 spec fn is_described(moves: [Move], step: Step, run: Run) -> Bool {
-  if step.kind == :park { return (step.to - step.from).abs() >= step.size }
+  if step.kind == :park {
+    return run.shift == 0 and (step.to - step.from).abs() >= step.size
+  }
+
   move = moves.get(step.block) else return false
   distance = step.to - step.from
   run.shift + distance == move.to - move.from
@@ -64,29 +72,56 @@ proof fn step_is_as_described(
   prove any run in runs { run.covers(step.from) }
 }
 
-// A park writes to no target, since they're all in use, and any other step delivers what it writes.
-proof fn step_keeps_targets(
+// No step puts a byte back where it started, so those that are there now weren't part of it.
+proof fn step_keeps_untouched(
   migration: Migration,
   earlier: [Step],
   step: Step,
   before: Memory,
   after: Memory,
+  runs: [Run],
 ) {
-  spec moves = migration.moves
-
-  require rules.stays_inside(step, migration),
-    copies_at_once(step),
-    moves_used_bytes(step, before, after)
-  require targets_are_right_or_untouched(migration, before, earlier)
-  require if step.kind == :park {
-    (step.to - step.from).abs() >= step.size and every at in 0..migration.region_size {
-      if is_target(moves, at) { before.is_used(at) }
+  require copies_at_once(step), moves_used_bytes(step, before, after)
+  require rules.spares_blocks_in_place(step, migration.moves), rules.stays_inside(step, migration)
+  require are_read_by(step, before, runs),
+    every run in runs { is_described(migration.moves, step, run) }
+  require is_labeled_truly(before, earlier), unshifted_are_untouched(migration, before, earlier)
+  require every at: Int {
+    if after.has(at, 0) {
+      before.has(step.source_of(step.size, at), step.source_of(step.size, at) - at)
     }
-  } else {
-    rules.delivers(moves, earlier, step)
   }
 
-  claim targets_are_right_or_untouched(migration, after, earlier + [step])
+  claim unshifted_are_untouched(migration, after, earlier + [step])
+
+  prove every at: Int {
+    if after.has(at, 0) { not step.writes(at) }
+  }
+
+  prove every at: Int {
+    if after.has(at, 0) { not step.reads(at) and before.has(at, 0) }
+  }
+
+  prove every at: Int {
+    if after.has(at, 0) { rules.is_only_copy(migration, earlier + [step], at) }
+  } by {
+    if after.has(at, 0) { stays_only_copy(migration, earlier, step, at) }
+  }
+}
+
+proof fn stays_only_copy(migration: Migration, earlier: [Step], step: Step, at: Int) {
+  require rules.stays_inside(step, migration), copies_at_once(step)
+  require rules.is_only_copy(migration, earlier, at), not step.reads(at), not step.writes(at)
+  claim rules.is_only_copy(migration, earlier + [step], at)
+}
+
+proof fn parks_in_turn(migration: Migration, earlier: [Step], step: Step, memory: Memory) {
+  require is_labeled_truly(memory, earlier), unshifted_are_untouched(migration, memory, earlier)
+  require if step.kind == :park {
+    every move in migration.moves { cannot_move(move, memory) }
+  }
+
+  claim if step.kind == :park { rules.has_no_direct_move(migration, earlier) }
 }
 
 // In a safe direction, copying a byte at a time is the same as copying them all at once.

@@ -1,0 +1,127 @@
+// Tells the verifier whether every block has either arrived or has another block in its way.
+//
+// That can only stop being true of a block when a step takes bytes from its target. So only those
+// blocks are looked at again, and a park doesn't cost more when there are more blocks.
+import ./memory { Memory }
+import ./migration { Move, targets_lie_in_order }
+import ./program { Step }
+
+pub type Obstacles {
+  unchecked: Set<Int>,  // The indexes of the moves that have to be looked at again.
+  // For each move, where its last search for an obstacle stopped. Obstacles only ever leave, so the
+  // next search goes on down from there.
+  search_ends: List<Int>,
+}
+
+// The block has wholly arrived, or a byte of another block hasn't left its target yet.
+pub spec fn cannot_move(move: Move, memory: Memory) -> Bool {
+  (every at in move.to..move.to + move.size { memory.has(at, move.to - move.from) })
+    or any at in move.to..move.to + move.size {
+      memory.has(at, 0) and not (move.from <= at < move.from + move.size)
+    }
+}
+
+pub spec fn Obstacles.are_those_of(self, moves: [Move], memory: Memory) -> Bool {
+  every index, move in moves { @unchecked.has(index) or cannot_move(move, memory) }
+}
+
+pub fn Obstacles.new(moves: [Move]) -> Obstacles {
+  claim every index in 0..moves.size { result.unchecked.has(index) }
+
+  var unchecked = Set<Int>()
+  for index in 0..moves.size { unchecked.add(index) }
+  Obstacles { unchecked, search_ends: moves.map(move => move.to + move.size) }
+}
+
+// The step leaves every label where it was, apart from those that it reads.
+pub spec fn keeps_other_labels(step: Step, before: Memory, after: Memory) -> Bool {
+  every at: Int, shift: Int {
+    if before.has(at, shift) and not step.reads(at) { after.has(at, shift) }
+  }
+}
+
+pub fn Obstacles.record(
+  edit self,
+  moves: [Move],
+  step: Step,
+  before: ProofOnly<Memory>,
+  after: ProofOnly<Memory>,
+) {
+  proved require targets_lie_in_order(moves), keeps_other_labels(step, before, after)
+  proved require @are_those_of(moves, before)
+  claim @are_those_of(moves, after)
+
+  first = moves.partition_point(move => move.to + move.size <= step.from)
+  count = moves[first..].partition_point(move => move.to < step.from + step.size)
+  for index in first..first + count {
+    invariant every i: Int {
+      if (old @unchecked).has(i) or first <= i < index { @unchecked.has(i) }
+    }
+
+    @unchecked.add(index)
+  }
+}
+
+// Returns the end of the last stretch of `start..end` whose bytes have never been copied.
+fn last_untouched(memory: Memory, start: Int, end: Int) -> Int? {
+  claim if result is some(found) { start < found <= end and memory.has(found - 1, 0) }
+
+  var below = end
+  while start < below and memory.last_run_before(below) is some(run) and start < run.end {
+    if run.shift == 0 { return min(below, run.end) }
+    below = run.start
+  }
+
+  none
+}
+
+fn Obstacles.obstruct(edit self, index: Int, move: Move, memory: Memory) -> Bool {
+  claim if result { cannot_move(move, memory) }
+  claim identical(@unchecked, old @unchecked)
+
+  // A block isn't in its own way, so this leaves out the part of its target that it started on.
+  (start, end) = if move.from < move.to {
+    (max(move.to, move.from + move.size), move.to + move.size)
+  } else {
+    (move.to, min(move.to + move.size, move.from))
+  }
+
+  found = last_untouched(memory, start, min(end, @search_ends[index])) else return false
+  @search_ends[index] = found
+  true
+}
+
+fn has_arrived(move: Move, memory: Memory) -> Bool {
+  claim if result { cannot_move(move, memory) }
+
+  var below = move.to + move.size
+  while move.to < below {
+    invariant every at in below..move.to + move.size { memory.has(at, move.to - move.from) }
+
+    run = memory.last_run_before(below) else return false
+    if run.end < below or run.shift != move.to - move.from { return false }
+    below = run.start
+  }
+
+  true
+}
+
+pub fn Obstacles.allow_parking(edit self, moves: [Move], memory: Memory) -> Bool {
+  proved require @are_those_of(moves, memory)
+  claim if result {
+    every move in moves { cannot_move(move, memory) }
+  }
+
+  claim @are_those_of(moves, memory)
+
+  while not @unchecked.is_empty() {
+    invariant @are_those_of(moves, memory)
+
+    index = @unchecked.key_at(@unchecked.size - 1)
+    move = moves[index]
+    if not @obstruct(index, move, memory) and not has_arrived(move, memory) { return false }
+    @unchecked.swap_remove(index)
+  }
+
+  true
+}
