@@ -24,6 +24,7 @@
 7. A move is called impossible only if no program of copies could make it.
 8. A number that might be hex without its `0x`, because it's padded with zeros, never yields a
    program.
+9. No byte is parked twice.
 
 ## Other rules
 - If no blocks obstruct each other in a cycle, each block that moves takes exactly one copy.

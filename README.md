@@ -83,7 +83,8 @@ accepts, when it's run a byte at a time in its stated directions,
 - never writes to a block that's already in place,
 - stays inside the region and the scratch allowance,
 - parks only when no direct move can proceed, which is when each block either has wholly arrived or
-  has the only copy of another block's byte on its target, and
+  has the only copy of another block's byte on its target,
+- parks no byte twice, and
 - takes every byte of a `move` or an `unpark` to its target, in the block that the step names.
 
 src/rules.stet says each of those exactly. These are proved too:

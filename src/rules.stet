@@ -81,6 +81,19 @@ pub spec fn is_only_copy(migration: Migration, steps: [Step], at: Int) -> Bool {
     }
 }
 
+// A park takes only bytes that are where they started, and that no earlier step has copied.
+pub spec fn parks_no_byte_twice(steps: [Step]) -> Bool {
+  every index, step in steps {
+    if step.kind == :park {
+      every at in step.from..step.from + step.size { is_untouched(steps[..index], at) }
+    }
+  }
+}
+
+pub spec fn is_untouched(steps: [Step], at: Int) -> Bool {
+  origin(steps, at) == at and every step in steps { not step.reads(at) }
+}
+
 // There's no spare byte, in the new layout or in scratch, and yet a block has to move.
 pub spec fn is_stuck(migration: Migration) -> Bool {
   migration.scratch_size == 0

@@ -26,6 +26,7 @@ pub type Verified { pub readonly migration: Migration, pub readonly steps: List<
   claim every step in @steps { rules.spares_blocks_in_place(step, @migration.moves) }
   claim every step in @steps { rules.stays_inside(step, @migration) }
   claim rules.parks_as_last_resort(@migration, @steps)
+  claim rules.parks_no_byte_twice(@steps)
 
 fn is_in_bounds(migration: Migration, start: Int, size: Int) -> Bool {
   region_end = migration.region_size
@@ -200,6 +201,7 @@ pub fn verify(take migration: Migration, take steps: List<Step>) -> Verified {
     invariant obstacles.are_those_of(moves, memory)
     invariant unshifted_are_untouched(migration, memory, steps[..done])
     invariant rules.parks_as_last_resort(migration, steps[..done])
+    invariant rules.parks_no_byte_twice(steps[..done])
 
     spec before = memory
     if not is_in_bounds(migration, step.from, step.size) { fail Flaw.out_of_bounds }

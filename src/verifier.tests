@@ -94,6 +94,11 @@ test "a block that has partly arrived still has to move" {
   expect flaw(migration, [part, step(:park, 0, 8, 2)]) == :parks_too_soon
 }
 
+test "a byte can't be parked twice" {
+  steps: List<Step> = [step(:park, 0, 4, 1), step(:park, 4, 5, 1)]
+  expect flaw(drawn("aabb", "bbaa", scratch: 2), steps) == :misdescribed
+}
+
 test "a step can't pass for another kind, or for another block's" {
   var steps = swap_steps
   (index, kind, block) =

@@ -4,7 +4,9 @@ part of verifier
 // A byte whose label says that it's where it started has never been copied.
 spec fn unshifted_are_untouched(migration: Migration, memory: Memory, steps: [Step]) -> Bool {
   every at: Int {
-    if memory.has(at, 0) { rules.is_only_copy(migration, steps, at) }
+    if memory.has(at, 0) {
+      rules.is_untouched(steps, at) and rules.is_only_copy(migration, steps, at)
+    }
   }
 }
 
@@ -67,6 +69,10 @@ proof fn step_is_as_described(
     (step.to - step.from).abs() >= step.size
   } else {
     rules.delivers(moves, earlier, step)
+  }
+
+  claim if step.kind == :park {
+    every at in step.from..step.from + step.size { memory.has(at, 0) }
   }
 
   prove any run in runs { run.covers(step.from) }
