@@ -2,31 +2,19 @@
 //
 // A *piece* is a stretch of one block that hasn't reached its target, and a *hole* is a stretch of
 // a piece's target that's free. Filling a hole frees the place that its bytes came from, which may
-// open more holes. So the planner only ever follows holes, and never searches for a move.
+// open more holes. So the planner only ever follows holes, and never searches for a move. Pieces
+// and holes are both named by target addresses.
 //
 // When the holes run out, every byte that's left lies on another one's target, so they form cycles
 // and take up just their own targets. The new layout's gaps are then free, and so is scratch.
 // Parking one stretch there opens a hole, and that hole goes round its cycles until it reaches the
 // targets of the parked bytes. So the parking space is always empty again when it's next needed.
 import sorted
-import ./migration { Migration, Move, is_target }
+import ./migration { Migration }
+import ./parking { Parking }
 import ./program { Direction, Kind, Step }
 import ./rules
-
-// Pieces and holes are both named by target addresses.
-data Span { start: Int, end: Int }
-
-fn Span.size(self) -> Int { @end - @start }
-
-spec fn is_in_any(spans: [Span], at: Int) -> Bool {
-  any span in spans { span.start <= at < span.end }
-}
-
-spec fn lie_in_order(spans: [Span], region_size: Int) -> Bool {
-  (every span in spans { 0 <= span.start < span.end <= region_size }) and every j in 0..spans.size {
-    every i in 0..j { spans[i].end <= spans[j].start }
-  }
-}
+import ./spans { Span, gaps, source_of, target_of }
 
 // The byte that belongs at `at` is now at `at - distance`.
 data Piece { target: Span, distance: Int, block: Size, is_parked: Bool = false }
@@ -50,69 +38,6 @@ type Planner {
 // Blocks have to move, but the region is full and there's no scratch, so any copy would lose a
 // byte.
 pub type Impossible {}
-
-fn source_of(move: Move) -> Span { Span { start: move.from, end: move.from + move.size } }
-
-fn target_of(move: Move) -> Span { Span { start: move.to, end: move.to + move.size } }
-
-// Returns the stretches of the region that none of these spans cover. They have to be in order.
-fn gaps(spans: [Span], region_size: Int) -> List<Span> {
-  proved require lie_in_order(spans, region_size)
-  claim every gap in result { 0 <= gap.start < gap.end <= region_size }
-  claim every gap in result {
-    every at in gap.start..gap.end { not is_in_any(spans, at) }
-  }
-
-  claim every at in 0..region_size { is_in_any(spans, at) or is_in_any(result, at) }
-  claim every gap in result { gap.end == region_size or is_in_any(spans, gap.end) }
-
-  var found = List<Span>(), start = 0
-  for span in spans {
-    if start < span.start { found.push(Span { start, end: span.start }) }
-    start = span.end
-  }
-
-  if start < region_size { found.push(Span { start, end: region_size }) }
-  found
-}
-
-// Where bytes can be parked. Only one stretch is parked at a time, so one gap is enough.
-data Parking { widest_gap: Span, scratch: Span }
-
-// The span is in the region, and no block of the new layout has a byte in it.
-spec fn is_gap(migration: Migration, span: Span) -> Bool {
-  0 <= span.start <= span.end <= migration.region_size
-    and every at in span.start..span.end { not is_target(migration.moves, at) }
-}
-
-fn Parking.new(migration: Migration) -> Parking {
-  spec gap = result.widest_gap
-  claim result.scratch.start == migration.region_size
-  claim result.scratch.end == migration.region_size + migration.scratch_size
-  claim is_gap(migration, gap)
-  claim every other: Span {
-    if is_gap(migration, other) { other.end - other.start <= gap.end - gap.start }
-  }
-
-  claim (gap.start == gap.end)
-    == every at in 0..migration.region_size { is_target(migration.moves, at) }
-
-  region_size = migration.region_size
-  targets = migration.moves.map(move => target_of(move))
-  all_gaps = gaps(targets, region_size)
-  prove every at: Int { is_in_any(targets, at) == is_target(migration.moves, at) }
-
-  Parking {
-    widest_gap: all_gaps.max_by(gap => gap.size()) else Span { start: 0, end: 0 },
-    scratch: Span { start: region_size, end: region_size + migration.scratch_size },
-  }
-}
-
-// Returns room for `size` bytes, or for as many as there can be. It spares scratch if it can.
-fn Parking.room_for(self, size: Int) -> Span {
-  space = if @widest_gap.size() >= min(size, @scratch.size()) { @widest_gap } else { @scratch }
-  Span { start: space.start, end: space.start + min(size, space.size()) }
-}
 
 fn safe_direction(from: Int, to: Int, size: Int) -> Direction {
   if from < to < from + size { :backward } else { :forward }

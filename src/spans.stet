@@ -1,0 +1,41 @@
+// A span is a stretch of addresses, from `start` up to `end`.
+import ./migration { Move }
+
+pub data Span { start: Int, end: Int }
+
+pub fn Span.size(self) -> Int { @end - @start }
+
+pub spec fn is_in_any(spans: [Span], at: Int) -> Bool {
+  any span in spans { span.start <= at < span.end }
+}
+
+pub spec fn lie_in_order(spans: [Span], region_size: Int) -> Bool {
+  (every span in spans { 0 <= span.start < span.end <= region_size }) and every j in 0..spans.size {
+    every i in 0..j { spans[i].end <= spans[j].start }
+  }
+}
+
+pub fn source_of(move: Move) -> Span { Span { start: move.from, end: move.from + move.size } }
+
+pub fn target_of(move: Move) -> Span { Span { start: move.to, end: move.to + move.size } }
+
+// Returns the stretches of the region that none of these spans cover. They have to be in order.
+pub fn gaps(spans: [Span], region_size: Int) -> List<Span> {
+  proved require lie_in_order(spans, region_size)
+  claim every gap in result { 0 <= gap.start < gap.end <= region_size }
+  claim every gap in result {
+    every at in gap.start..gap.end { not is_in_any(spans, at) }
+  }
+
+  claim every at in 0..region_size { is_in_any(spans, at) or is_in_any(result, at) }
+  claim every gap in result { gap.end == region_size or is_in_any(spans, gap.end) }
+
+  var found = List<Span>(), start = 0
+  for span in spans {
+    if start < span.start { found.push(Span { start, end: span.start }) }
+    start = span.end
+  }
+
+  if start < region_size { found.push(Span { start, end: region_size }) }
+  found
+}
