@@ -37,6 +37,48 @@ test "prints a verified program" with scenarios {
   })
 }
 
+test "blocks with no cycle take one copy each, however much scratch there is" with scenarios {
+  files = [
+    ("old", "region 3001\na 0 1000\nb 1000 2000\n"),
+    ("new", "region 3001\na 1 1000\nb 1001 2000\n"),
+  ]
+  expected = """
+    # region 3001 bytes, scratch allowance 4096 bytes
+    # a goes from 0 to 1, obstructed by b
+    # b goes from 1000 to 1001
+    move   region+1000  region+1001  2000 backward # b
+    move   region+0     region+1     1000 backward # a
+    # cost: 3000 bytes in 2 steps
+    # parked: 0 bytes
+    # scratch used: 0 bytes
+    # verified on labeled memory
+
+    """
+  with_files(files, () => {
+    expect run_command("old new --scratch 4096") == CommandResult { stdout: expected }
+  })
+}
+
+test "one spare byte is enough" with scenarios {
+  files = [("old", "region 5\na 0 2\nb 2 2\n"), ("new", "region 5\nb 1 2\na 3 2\n")]
+  expected = """
+    # region 5 bytes, scratch allowance 0 bytes
+    # b goes from 2 to 1, obstructed by a
+    # a goes from 0 to 3, obstructed by b
+    move   region+1  region+4  1 forward  # a
+    move   region+2  region+1  2 forward  # b
+    move   region+0  region+3  1 forward  # a
+    # cost: 4 bytes in 3 steps
+    # parked: 0 bytes
+    # scratch used: 0 bytes
+    # verified on labeled memory
+
+    """
+  with_files(files, () => {
+    expect run_command("old new") == CommandResult { stdout: expected }
+  })
+}
+
 test "layouts that are the same need no steps and no scratch" with scenarios {
   with_tool(() => {
     outcome = run_command("old old")

@@ -80,6 +80,18 @@ test "blocks that are larger than the room go through it a part at a time" {
   ]
 }
 
+test "one spare byte doesn't make a large swap go a byte at a time" {
+  before = layout.parse("region 16777217\na 0 8388608\nb 8388608 8388608")
+  after = layout.parse("region 16777217\nb 1 8388608\na 8388609 8388608")
+  expect outline(Migration(before, after, 65536)).size <= 1000
+}
+
+test "a large block that has to slide a few bytes isn't moved a few bytes at a time" {
+  before = layout.parse("region 16785428\na 0 4096\nb 4096 16\nc 4112 16777216\nd 16781328 4100")
+  after = layout.parse("region 16785428\nd 0 4100\nc 4100 16777216\nb 16781316 16\na 16781332 4096")
+  expect outline(Migration(before, after, 8192)).size <= 20
+}
+
 expect plan(drawn("ab", "ba")) fails Impossible {}
 
 fn expect_to_park_in_the_best_place(migration: Migration, park: Step) {
