@@ -2,7 +2,7 @@ import random
 import ./layout
 import ./model
 import ./program
-import ./samples { drawn, random_migration }
+import ./samples { awkward_migration, drawn, ordinary_migration, random_migration }
 import ./verifier
 
 // Plans a migration, verifies the program, and returns a short line for each step.
@@ -124,7 +124,7 @@ fn expect_a_good_plan(migration: Migration) {
   }
 
   // Each byte that has to move is copied once, or twice if it's parked.
-  moved = migration.moves.sum(move => if move.from == move.to { 0 } else { move.size })
+  moved = bytes_that_move(migration)
   parked = program.bytes_copied(steps, :park)
   expect program.bytes_copied(steps, :unpark) == parked
   expect program.bytes_copied(steps, :move) == moved - parked
@@ -152,6 +152,30 @@ test "every rearrangement of a few small blocks keeps every rule" {
 
 test "random migrations keep every rule" (seed: Int) {
   for round in 0..10 { expect_a_good_plan(random_migration(seed *% 10 +% round)) }
+}
+
+fn bytes_that_move(migration: Migration) -> Int {
+  migration.moves.sum(move => if move.from == move.to { 0 } else { move.size })
+}
+
+// Expects at most 10 × (blocks that move + bytes that move ÷ allowance) steps, and returns them.
+fn short_plan(migration: Migration) -> List<Step> {
+  blocks = migration.moves.count(move => move.from != move.to)
+  steps = plan(migration)
+  expect steps.size <= 10 * blocks + 10 * bytes_that_move(migration) / migration.scratch_size
+  verifier.verify(migration, steps).steps
+}
+
+test "a program is short, however narrow the gaps and however odd the offsets" (seed: Int) {
+  _ = short_plan(awkward_migration(seed))
+}
+
+test "ordinary layouts take few steps, and cost within 10% of the bytes that move" {
+  for seed in 0..40 {
+    migration = ordinary_migration(seed)
+    cost = short_plan(migration).sum(step => step.size)
+    expect cost * 10 <= bytes_that_move(migration) * 11
+  }
 }
 
 // Says whether the blocks could be moved whole, each after all that obstruct it.

@@ -1,6 +1,6 @@
 // Migrations for the other tests to use.
 import random
-import ./layout
+import ./layout { Layout }
 import ./migration { Migration }
 
 // Turns a picture with a letter for each byte, such as "aab..c", into the text of a layout.
@@ -37,4 +37,77 @@ pub fn random_migration(seed: Int) -> Migration {
   }
 
   drawn(before, parts.join(""), [0, 1, 3, 8, 100][rng.below(5)])
+}
+
+// Returns a number from 1 to about `most`, and is as likely to give a short one as a long one.
+fn of_any_length(edit rng: random.Rng, most: Int) -> Int {
+  F64(most + 1).pow(rng.float()).to_int_clamped(1, most)
+}
+
+// Splits `total` at random into this many parts, which may be empty.
+fn split(edit rng: random.Rng, total: Int, count: Int) -> List<Int> {
+  var cuts: List<Int> = [0, total]
+  for _ in 1..count { cuts.push(rng.between(0, total)) }
+  cuts.sort()
+  List.filled_by(count, i => cuts[i + 1] - cuts[i])
+}
+
+// Lays the blocks out in this order. The free bytes are scattered, or all in one place.
+fn packed(edit rng: random.Rng, sizes: [Int], order: [Int], free: Int) -> Layout {
+  var gaps = List.filled(order.size + 1, 0)
+  match rng.below(3) {
+    0 => gaps = split(edit rng, free, gaps.size)
+    1 => gaps[rng.below(gaps.size)] = free
+    else => gaps[rng.below(2) * order.size] = free
+  }
+
+  var text = "region {sizes.sum() + free}\n", offset = 0
+  for i, block in order {
+    text.add("b{block} {offset + gaps[i]} {sizes[block]}\n")
+    offset += gaps[i] + sizes[block]
+  }
+
+  layout.parse(text)
+}
+
+// Returns 20 shuffled blocks in 1 MB, with 256 bytes free and 4 KB of scratch.
+pub fn ordinary_migration(seed: Int) -> Migration {
+  var rng = random.new(seed), order = List.filled_by(20, i => Int(i))
+  sizes = split(edit rng, (1 << 20) - 256 - 20, 20).map(size => size + 1)
+  before = packed(edit rng, sizes, order, 256)
+  rng.shuffle(edit order)
+  Migration(before, packed(edit rng, sizes, order, 256), 4096)
+}
+
+// Returns up to 20 blocks, with at least 256 bytes of scratch. It favors what makes holes narrow:
+// small gaps, tiny blocks among large ones, and sizes that are nearly equal or nearly multiples.
+pub fn awkward_migration(seed: Int) -> Migration {
+  var rng = random.new(seed)
+  count = if rng.chance(0.5) { 20 } else { rng.between(2, 20) }
+  scratch = 255 + of_any_length(edit rng, 1 << 24)
+  usual = scratch * rng.between(1, 300) / count
+  jitter = of_any_length(edit rng, 2 * scratch)
+  style = rng.below(5)
+  sizes = List.filled_by(count, _ => match style {
+    0 => rng.between(1, 2 * usual)
+    1 => of_any_length(edit rng, 6 * usual)
+    2 => usual + rng.below(jitter)
+    3 => usual / 3 * rng.between(1, 5) + rng.below(jitter)
+    else => if rng.chance(0.3) {
+      of_any_length(edit rng, scratch)
+    } else {
+      rng.between(1, 2 * usual)
+    }
+  })
+
+  free = if rng.chance(0.25) { 0 } else { of_any_length(edit rng, 4 * scratch) }
+  var order = List.filled_by(count, i => Int(i))
+  before = packed(edit rng, sizes, order, free)
+  match rng.below(4) {
+    0 => order.reverse()
+    1 => for _ in 0..=rng.below(8) { order.swap(rng.below(count), rng.below(count)) }
+    else => rng.shuffle(edit order)
+  }
+
+  Migration(before, packed(edit rng, sizes, order, free), scratch)
 }
