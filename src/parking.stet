@@ -1,8 +1,32 @@
+// Where bytes can be parked: in scratch, and in the new layout's widest gap as its old bytes leave.
+// No block has its target in either, so parked bytes are never in the way and never move twice.
 import ./migration { Migration, is_target }
-import ./spans { Span, gaps, is_in_any, target_of }
+import ./spans { Span, SpanSet, gaps, is_in_any, target_of }
 
-// Where bytes can be parked. Only one stretch is parked at a time, so one gap is enough.
-pub data Parking { widest_gap: Span, scratch: Span }
+type Space {
+  bounds: Span,
+  free: SpanSet = SpanSet(),
+  widest_first: Heap<Span> = Heap(),  // An entry that's since been joined or taken is skipped.
+}
+
+fn is_wider(a: Span, b: Span) -> Bool { (-a.size(), a.start) < (-b.size(), b.start) }
+
+fn Space.vacate(edit self, freed: Span) {
+  inside = Span { start: max(freed.start, @bounds.start), end: min(freed.end, @bounds.end) }
+  if inside.size() > 0 { @widest_first.push(@free.add(inside, @bounds), is_wider) }
+}
+
+// Returns the widest stretch that's free, which may be empty.
+fn Space.widest(edit self) -> Span {
+  while @widest_first.peek() is some(entry) {
+    if @free.starting_at(entry.start) == entry { return entry }
+    @widest_first.pop(is_wider)
+  }
+
+  Span { start: 0, end: 0 }
+}
+
+pub type Parking { gap: Space, scratch: Space }
 
 // The span is in the region, and no block of the new layout has a byte in it.
 spec fn is_gap(migration: Migration, span: Span) -> Bool {
@@ -11,9 +35,9 @@ spec fn is_gap(migration: Migration, span: Span) -> Bool {
 }
 
 pub fn Parking.new(migration: Migration) -> Parking {
-  spec gap = result.widest_gap
-  claim result.scratch.start == migration.region_size
-  claim result.scratch.end == migration.region_size + migration.scratch_size
+  spec gap = result.gap.bounds
+  claim result.scratch.bounds.start == migration.region_size
+  claim result.scratch.bounds.end == migration.region_size + migration.scratch_size
   claim is_gap(migration, gap)
   claim every other: Span {
     if is_gap(migration, other) { other.end - other.start <= gap.end - gap.start }
@@ -27,14 +51,32 @@ pub fn Parking.new(migration: Migration) -> Parking {
   all_gaps = gaps(targets, region_size)
   prove every at: Int { is_in_any(targets, at) == is_target(migration.moves, at) }
 
-  Parking {
-    widest_gap: all_gaps.max_by(gap => gap.size()) else Span { start: 0, end: 0 },
-    scratch: Span { start: region_size, end: region_size + migration.scratch_size },
-  }
+  widest_gap = all_gaps.max_by(gap => gap.size()) else Span { start: 0, end: 0 }
+  scratch = Span { start: region_size, end: region_size + migration.scratch_size }
+  var parking = Parking { gap: Space { bounds: widest_gap }, scratch: Space { bounds: scratch } }
+  parking.scratch.vacate(scratch)
+  parking
+}
+
+// Says whether there's a byte to park in, now or once the old bytes have left it.
+pub fn Parking.exists(self) -> Bool { @gap.bounds.size() > 0 or @scratch.bounds.size() > 0 }
+
+// Notes that these addresses have become free.
+pub fn Parking.vacate(edit self, freed: Span) {
+  @gap.vacate(freed)
+  @scratch.vacate(freed)
 }
 
 // Returns room for `size` bytes, or for as many as there can be. It spares scratch if it can.
-pub fn Parking.room_for(self, size: Int) -> Span {
-  space = if @widest_gap.size() >= min(size, @scratch.size()) { @widest_gap } else { @scratch }
-  Span { start: space.start, end: space.start + min(size, space.size()) }
+pub fn Parking.room_for(edit self, size: Int) -> Span {
+  (in_gap, in_scratch) = (@gap.widest(), @scratch.widest())
+  free = if in_gap.size() >= min(size, in_scratch.size()) { in_gap } else { in_scratch }
+  Span { start: free.start, end: free.start + min(size, free.size()) }
+}
+
+// Takes the room that `room_for` has just returned.
+pub fn Parking.occupy(edit self, room: Span) {
+  edit space = if room.start < @scratch.bounds.start { @gap } else { @scratch }
+  free = space.free.remove(room.start) else panic("room starts where a free stretch does")
+  space.vacate(Span { start: room.end, end: free.end })
 }

@@ -14,7 +14,7 @@ import ./migration { Migration }
 import ./parking { Parking }
 import ./program { Direction, Kind, Step }
 import ./rules
-import ./spans { Span, gaps, source_of, target_of }
+import ./spans { Span, SpanSet, gaps, source_of, target_of }
 
 // The byte that belongs at `at` is now at `at - distance`.
 data Piece { target: Span, distance: Int, block: Size, is_parked: Bool = false }
@@ -25,8 +25,9 @@ data Piece { target: Span, distance: Int, block: Size, is_parked: Bool = false }
 fn Piece.clearance(self) -> Int { min(@target.size(), @distance.abs()) }
 
 type Planner {
+  parking: Parking,
   pieces: sorted.SortedMap<Int, Piece> = sorted.SortedMap.new(),  // By the target's end.
-  holes: sorted.SortedMap<Int, Span> = sorted.SortedMap.new(),    // By start. Each is in one piece.
+  holes: SpanSet = SpanSet(),                                     // Each is in one piece.
   // The starts of holes that let a whole piece go, and of the others. The first kind go first, so
   // that a piece is only cut when it has to be. The others take turns, which lets the parts of a
   // hole that was split meet again. An entry whose hole has since been merged or filled is skipped.
@@ -43,8 +44,8 @@ fn safe_direction(from: Int, to: Int, size: Int) -> Direction {
   if from < to < from + size { :backward } else { :forward }
 }
 
-fn Planner.new(migration: Migration) -> Planner {
-  var planner = Planner {}
+fn Planner.new(migration: Migration, take parking: Parking) -> Planner {
+  var planner = Planner { parking }
   for block, move in migration.moves {
     if move.is_in_place() { continue }
     planner.add_piece(Piece { target: target_of(move), distance: move.to - move.from, block })
@@ -78,6 +79,7 @@ fn Planner.cut(edit self, piece: Piece, part: Span) {
 
 // Notes that these addresses have become free.
 fn Planner.vacate(edit self, freed: Span) {
+  @parking.vacate(freed)
   var at = freed.start
   while at < freed.end and @piece_from(at) is some(piece) and piece.target.start < freed.end {
     start = max(at, piece.target.start)
@@ -86,20 +88,8 @@ fn Planner.vacate(edit self, freed: Span) {
   }
 }
 
-fn Planner.hole_ending_at(self, end: Int) -> Span? {
-  var earlier = @holes.iter().less_than(end).descending()
-  hole = (try earlier.next()).value
-  if hole.end == end { hole } else { none }
-}
-
 fn Planner.add_hole(edit self, piece: Piece, freed: Span) {
-  var hole = freed
-  if piece.target.start < hole.start and @hole_ending_at(hole.start) is some(below) {
-    hole.start = below.start
-  }
-
-  if hole.end < piece.target.end and @holes.remove(hole.end) is some(above) { hole.end = above.end }
-  _ = @holes.put(hole.start, hole)
+  hole = @holes.add(freed, piece.target)
   edit queue = if hole.size() == piece.clearance() { @whole } else { @partial }
   queue.push_back(hole.start)
 }
@@ -121,7 +111,8 @@ fn Planner.fill(edit self, hole: Span) {
   @steps.push(Step { kind, direction, from, to: part.start, size, block: piece.block })
   @cut(piece, part)
 
-  // If the piece slid over itself, that part of its source isn't free, but no piece wants it now.
+  // If the piece slid over itself, that part of its source isn't free. But no piece wants it now,
+  // and since it's a target, nothing is parked there.
   @vacate(Span { start: from, end: from + size })
 }
 
@@ -131,10 +122,11 @@ fn Planner.fill_holes(edit self) {
 }
 
 // Parks the bytes that are in a piece's way, or as many of them as there's room for.
-fn Planner.make_room(edit self, migration: Migration, piece: Piece, parking: Parking) {
-  room = parking.room_for(piece.clearance())
+fn Planner.make_room(edit self, migration: Migration, piece: Piece) {
+  room = @parking.room_for(piece.clearance())
   size = room.size()
   if size == 0 { panic("a piece needs some room, and there is some") }
+  @parking.occupy(room)
   from = if piece.distance > 0 { piece.target.end - size } else { piece.target.start }
   @steps.push(Step {
     kind: :park,
@@ -170,10 +162,11 @@ pub fn plan(migration: Migration) -> List<Step> uses nothing {
   claim fails == rules.is_stuck(migration)
 
   parking = Parking(migration)
-  has_room = parking.widest_gap.size() > 0 or parking.scratch.size() > 0
-  if not has_room and migration.moves.any(move => not move.is_in_place()) { fail Impossible {} }
+  if not parking.exists() and migration.moves.any(move => not move.is_in_place()) {
+    fail Impossible {}
+  }
 
-  var planner = Planner(migration)
+  var planner = Planner(migration, parking)
   var widest_first = planner.pieces.values()
   planner.fill_holes()
 
@@ -182,7 +175,7 @@ pub fn plan(migration: Migration) -> List<Step> uses nothing {
   for block in widest_first {
     target = block.target
     while planner.piece_from(target.start) is some(piece) and piece.target.start < target.end {
-      planner.make_room(migration, piece, parking)
+      planner.make_room(migration, piece)
       planner.fill_holes()
     }
   }

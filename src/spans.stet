@@ -1,4 +1,5 @@
 // A span is a stretch of addresses, from `start` up to `end`.
+import sorted
 import ./migration { Move }
 
 pub data Span { start: Int, end: Int }
@@ -39,3 +40,33 @@ pub fn gaps(spans: [Span], region_size: Int) -> List<Span> {
   if start < region_size { found.push(Span { start, end: region_size }) }
   found
 }
+
+// Spans that don't overlap.
+pub type SpanSet { by_start: sorted.SortedMap<Int, Span> }
+
+pub fn SpanSet.new() -> SpanSet { SpanSet { by_start: sorted.SortedMap.new() } }
+
+pub fn SpanSet.starting_at(self, start: Int) -> Span? { try @by_start.get(start) }
+
+// Returns the last span that starts below `at`.
+pub fn SpanSet.last_before(self, at: Int) -> Span? {
+  var earlier = @by_start.iter().less_than(at).descending()
+  (try earlier.next()).value
+}
+
+// Adds a span, joins it to those that it touches inside `bounds`, and returns what that makes.
+pub fn SpanSet.add(edit self, span: Span, bounds: Span) -> Span {
+  var joined = span
+  if bounds.start < span.start
+      and @last_before(span.start) is some(below)
+      and below.end == span.start {
+    joined.start = below.start
+  }
+
+  if span.end < bounds.end and @by_start.remove(span.end) is some(above) { joined.end = above.end }
+  _ = @by_start.put(joined.start, joined)
+  joined
+}
+
+// Takes out the span that starts here, and returns it.
+pub fn SpanSet.remove(edit self, start: Int) -> Span? { @by_start.remove(start) }
