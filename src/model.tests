@@ -73,3 +73,25 @@ pub fn gap_sizes(migration: Migration) -> List<Int> {
 
   sizes
 }
+
+// Returns, for each address, whether it holds no needed byte after the steps.
+pub fn free_bytes(migration: Migration, steps: [Step]) -> List<Bool> {
+  var is_free = List.filled(migration.region_size + migration.scratch_size, true)
+  for move in migration.moves { is_free[move.from..move.from + move.size].fill(false) }
+  for step in steps {
+    is_free[step.from..step.from + step.size].fill(true)
+    is_free[step.to..step.to + step.size].fill(false)
+  }
+
+  is_free
+}
+
+pub fn longest_run(is_free: [Bool]) -> Int {
+  var longest = 0, run = 0
+  for free in is_free {
+    run = if free { run + 1 } else { 0 }
+    longest = max(longest, run)
+  }
+
+  longest
+}

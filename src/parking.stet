@@ -19,7 +19,7 @@ fn Space.vacate(edit self, freed: Span) {
 // Returns the widest stretch that's free, which may be empty.
 fn Space.widest(edit self) -> Span {
   while @widest_first.peek() is some(entry) {
-    if @free.starting_at(entry.start) == entry { return entry }
+    if @free.has(entry) { return entry }
     @widest_first.pop(is_wider)
   }
 

@@ -1,18 +1,9 @@
+import ./model { longest_run }
 import ./samples { drawn }
 
 type Small = Int where 1 <= it <= 9
 type Address = Int where 0 <= it < 20
 type Action = park(Small) | vacate(Address)
-
-fn longest_run(is_free: [Bool]) -> Int {
-  var longest = 0, run = 0
-  for free in is_free {
-    run = if free { run + 1 } else { 0 }
-    longest = max(longest, run)
-  }
-
-  longest
-}
 
 test "gives as much free room as it can, and spares scratch" (actions: List<Action>) {
   // The gap is 1..7, and none of it has been vacated yet. Scratch is 8..20.

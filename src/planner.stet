@@ -5,10 +5,13 @@
 // open more holes. So the planner only ever follows holes, and never searches for a move. Pieces
 // and holes are both named by target addresses.
 //
+// Whenever a piece can go whole, it does. So when none can, every block that's left has another in
+// its way, and bytes may be parked. A narrow hole would take a step for every few bytes, so it's
+// widened by parking the bytes beside it, and only filled as it is if there's little room for them.
+//
 // When the holes run out, every byte that's left lies on another one's target, so they form cycles
-// and take up just their own targets. The new layout's gaps are then free, and so is scratch.
-// Parking one stretch there opens a hole, and that hole goes round its cycles until it reaches the
-// targets of the parked bytes. So the parking space is always empty again when it's next needed.
+// and take up just their own targets. All of the parking space is then free, and parking a stretch
+// opens a new hole.
 import sorted
 import ./migration { Migration }
 import ./parking { Parking }
@@ -24,15 +27,21 @@ data Piece { target: Span, distance: Int, block: Size, is_parked: Bool = false }
 // rest.
 fn Piece.clearance(self) -> Int { min(@target.size(), @distance.abs()) }
 
+// Returns that part of the target. The piece's holes are all in it.
+fn Piece.front(self) -> Span {
+  start = if @distance > 0 { @target.end - @clearance() } else { @target.start }
+  Span { start, end: start + @clearance() }
+}
+
 type Planner {
   parking: Parking,
   pieces: sorted.SortedMap<Int, Piece> = sorted.SortedMap.new(),  // By the target's end.
   holes: SpanSet = SpanSet(),                                     // Each is in one piece.
-  // The starts of holes that let a whole piece go, and of the others. The first kind go first, so
-  // that a piece is only cut when it has to be. The others take turns, which lets the parts of a
-  // hole that was split meet again. An entry whose hole has since been merged or filled is skipped.
-  whole: Deque<Int> = Deque(),
-  partial: Deque<Int> = Deque(),
+  // The holes that let a whole piece go, and the others. The first kind go first, so that a piece
+  // is only cut when it has to be. The others take turns, which lets the parts of a hole that was
+  // split meet again. An entry whose hole has since changed or been filled is skipped.
+  whole: Deque<Span> = Deque(),
+  partial: Deque<Span> = Deque(),
   steps: List<Step> = [],
 }
 
@@ -91,18 +100,29 @@ fn Planner.vacate(edit self, freed: Span) {
 fn Planner.add_hole(edit self, piece: Piece, freed: Span) {
   hole = @holes.add(freed, piece.target)
   edit queue = if hole.size() == piece.clearance() { @whole } else { @partial }
-  queue.push_back(hole.start)
+  queue.push_back(hole)
+}
+
+// Cutting `part` out of a piece can split a hole, or leave it as all that a piece needs. So this
+// adds the holes that touch it afresh.
+fn Planner.refresh_holes(edit self, part: Span) {
+  var below = part.end + 1
+  while @holes.last_before(below) is some(hole) and part.start <= hole.end {
+    _ = @holes.remove(hole.start)
+    @vacate(hole)
+    below = hole.start
+  }
 }
 
 fn Planner.next_hole(edit self) -> Span? {
   loop {
-    start = try (@whole.pop_front() else @partial.pop_front())
-    if @holes.remove(start) is some(hole) { return hole }
+    hole = try (@whole.pop_front() else @partial.pop_front())
+    if @holes.has(hole) { return hole }
   }
 }
 
-fn Planner.fill(edit self, hole: Span) {
-  piece = @piece_from(hole.start) else panic("every hole is in a piece")
+fn Planner.fill(edit self, piece: Piece, hole: Span) {
+  _ = @holes.remove(hole.start)
   part = if hole.size() == piece.clearance() { piece.target } else { hole }
   from = part.start - piece.distance
   size = part.size()
@@ -116,18 +136,10 @@ fn Planner.fill(edit self, hole: Span) {
   @vacate(Span { start: from, end: from + size })
 }
 
-// Makes every direct move that there is, and those that they make possible.
-fn Planner.fill_holes(edit self) {
-  while @next_hole() is some(hole) { @fill(hole) }
-}
-
-// Parks the bytes that are in a piece's way, or as many of them as there's room for.
-fn Planner.make_room(edit self, migration: Migration, piece: Piece) {
-  room = @parking.room_for(piece.clearance())
+// Parks the bytes at `from`, which are in this piece's way, in `room`.
+fn Planner.park(edit self, migration: Migration, piece: Piece, from: Int, room: Span) {
   size = room.size()
-  if size == 0 { panic("a piece needs some room, and there is some") }
   @parking.occupy(room)
-  from = if piece.distance > 0 { piece.target.end - size } else { piece.target.start }
   @steps.push(Step {
     kind: :park,
     direction: :forward,
@@ -152,9 +164,41 @@ fn Planner.make_room(edit self, migration: Migration, piece: Piece) {
       block,
       is_parked: true,
     })
+
+    @refresh_holes(part)
   }
 
   @vacate(Span { start: from, end: from + size })
+}
+
+// Returns the bytes on one side of a hole that are in the piece's way, as far as the next hole. It
+// takes the side that has fewer, if both have some.
+fn Planner.obstacle_beside(self, piece: Piece, hole: Span) -> Span {
+  front = piece.front()
+  var below = Span { start: front.start, end: hole.start }
+  var above = Span { start: hole.end, end: front.end }
+  if @holes.last_before(hole.start) is some(other) { below.start = max(below.start, other.end) }
+  if @holes.first_from(hole.end) is some(other) { above.end = min(above.end, other.start) }
+  if below.size() == 0 or 0 < above.size() <= below.size() { above } else { below }
+}
+
+// Parks bytes beside a hole, if that clears the whole obstacle or at least doubles the hole.
+// Returns whether it did. The hole may be empty.
+fn Planner.widen(edit self, migration: Migration, piece: Piece, hole: Span) -> Bool {
+  obstacle = @obstacle_beside(piece, hole)
+  room = @parking.room_for(obstacle.size())
+  if room.size() == 0 or room.size() < min(obstacle.size(), hole.size()) { return false }
+  from = if obstacle.start == hole.end { hole.end } else { hole.start - room.size() }
+  @park(migration, piece, from, room)
+  true
+}
+
+// Fills every hole that there is, and those that this opens.
+fn Planner.fill_holes(edit self, migration: Migration) {
+  while @next_hole() is some(hole) {
+    piece = @piece_from(hole.start) else panic("every hole is in a piece")
+    if hole.size() == piece.clearance() or not @widen(migration, piece, hole) { @fill(piece, hole) }
+  }
 }
 
 // It uses no clock, no random numbers and no other port, so its answer is always the same.
@@ -168,15 +212,19 @@ pub fn plan(migration: Migration) -> List<Step> uses nothing {
 
   var planner = Planner(migration, parking)
   var widest_first = planner.pieces.values()
-  planner.fill_holes()
+  planner.fill_holes(migration)
 
   // A wide hole carries more bytes in each step, so the blocks that need the most room go first.
   widest_first.sort_by_int(piece => -piece.clearance())
   for block in widest_first {
     target = block.target
     while planner.piece_from(target.start) is some(piece) and piece.target.start < target.end {
-      planner.make_room(migration, piece)
-      planner.fill_holes()
+      edge = if piece.distance > 0 { piece.target.end } else { piece.target.start }
+      if not planner.widen(migration, piece, Span { start: edge, end: edge }) {
+        panic("a piece needs some room, and there is some")
+      }
+
+      planner.fill_holes(migration)
     }
   }
 

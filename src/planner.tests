@@ -40,6 +40,16 @@ test "blocks that obstruct each other go in pieces, if that needs no parking" {
     == ["move 1 4 1 forward", "move 2 1 2 forward", "move 0 3 1 forward"]
 }
 
+test "a narrow hole is widened, if parking clears what's beside it or doubles it" {
+  expect outline(drawn("aaaabbbb.", ".bbbbaaaa", scratch: 3))[0] == "park 5 9 3 forward"
+  expect outline(drawn("aaaabbbb.", ".bbbbaaaa", scratch: 1))[0] == "park 7 9 1 forward"
+  expect outline(drawn("aaaabbbb...", "...bbbbaaaa", scratch: 1))[0] == "park 7 11 1 forward"
+}
+
+test "a hole is filled as it is, if parking would add little to it" {
+  expect outline(drawn("aaaaabbbbb...", "...bbbbbaaaaa", scratch: 1))[0] == "move 2 10 3 forward"
+}
+
 test "a cycle is broken in a gap if that's wide enough, and otherwise in the wider space" {
   expect outline(drawn("aabb..", "bbaa..", scratch: 9))
     == ["park 0 4 2 forward", "move 2 0 2 forward", "unpark 4 2 2 forward"]
@@ -94,12 +104,16 @@ test "a large block that has to slide a few bytes isn't moved a few bytes at a t
 
 expect plan(drawn("ab", "ba")) fails Impossible {}
 
-fn expect_to_park_in_the_best_place(migration: Migration, park: Step) {
-  widest = model.gap_sizes(migration).max() else 0
+// A park goes in a widest gap, unless it's more than the room that's free there.
+fn expect_to_park_in_the_best_place(migration: Migration, earlier: [Step], park: Step) {
+  sizes = model.gap_sizes(migration)
+  widest = sizes.max() else 0
+  starts = List.filled_by(sizes.size, at => Int(at)).filter(at => sizes[at] == widest)
   if park.to < migration.region_size {
-    expect model.gap_sizes(migration)[park.to] == widest
+    expect starts.any(start => start <= park.to and park.to + park.size <= start + widest)
   } else {
-    expect park.size > widest
+    is_free = model.free_bytes(migration, earlier)
+    expect starts.any(start => model.longest_run(is_free[start..start + widest]) < park.size)
   }
 }
 
@@ -113,14 +127,11 @@ fn expect_a_good_plan(migration: Migration) {
   expect model.broken_rule(migration, steps) is none
   for index, step in steps {
     if step.kind != :park { continue }
-    expect_to_park_in_the_best_place(migration, step)
+    expect_to_park_in_the_best_place(migration, steps[..index], step)
 
-    // A park clears some of the target of the block that it names, and that block moves in next.
+    // A park clears some of the target of the block that it names.
     move = migration.moves[step.block]
     expect move.to <= step.from and step.from + step.size <= move.to + move.size
-    next = steps[index + 1]
-    expect next.block == step.block
-    expect next.to <= step.from and step.from + step.size <= next.to + next.size
   }
 
   // Each byte that has to move is copied once, or twice if it's parked.

@@ -46,12 +46,18 @@ pub type SpanSet { by_start: sorted.SortedMap<Int, Span> }
 
 pub fn SpanSet.new() -> SpanSet { SpanSet { by_start: sorted.SortedMap.new() } }
 
-pub fn SpanSet.starting_at(self, start: Int) -> Span? { try @by_start.get(start) }
+pub fn SpanSet.has(self, span: Span) -> Bool { @by_start.get(span.start) == span }
 
 // Returns the last span that starts below `at`.
 pub fn SpanSet.last_before(self, at: Int) -> Span? {
   var earlier = @by_start.iter().less_than(at).descending()
   (try earlier.next()).value
+}
+
+// Returns the first span that starts at or above `at`.
+pub fn SpanSet.first_from(self, at: Int) -> Span? {
+  var later = @by_start.iter().at_least(at)
+  (try later.next()).value
 }
 
 // Adds a span, joins it to those that it touches inside `bounds`, and returns what that makes.
