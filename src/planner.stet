@@ -13,11 +13,12 @@
 // and take up just their own targets. All of the parking space is then free, and parking a stretch
 // opens a new hole.
 import sorted
+import ./holes { Holes }
 import ./migration { Migration }
 import ./parking { Parking }
 import ./program { Direction, Kind, Step }
 import ./rules
-import ./spans { Span, SpanSet, gaps, source_of, target_of }
+import ./spans { Span, gaps, source_of, target_of }
 
 // The byte that belongs at `at` is now at `at - distance`.
 data Piece { target: Span, distance: Int, block: Size, is_parked: Bool = false }
@@ -36,12 +37,7 @@ fn Piece.front(self) -> Span {
 type Planner {
   parking: Parking,
   pieces: sorted.SortedMap<Int, Piece> = sorted.SortedMap.new(),  // By the target's end.
-  holes: SpanSet = SpanSet(),                                     // Each is in one piece.
-  // The holes that let a whole piece go, and the others. The first kind go first, so that a piece
-  // is only cut when it has to be. The others take turns, which lets the parts of a hole that was
-  // split meet again. An entry whose hole has since changed or been filled is skipped.
-  whole: Deque<Span> = Deque(),
-  partial: Deque<Span> = Deque(),
+  holes: Holes = Holes(),
   steps: List<Step> = [],
 }
 
@@ -93,36 +89,23 @@ fn Planner.vacate(edit self, freed: Span) {
   while at < freed.end and @piece_from(at) is some(piece) and piece.target.start < freed.end {
     start = max(at, piece.target.start)
     at = min(freed.end, piece.target.end)
-    @add_hole(piece, Span { start, end: at })
+    @holes.add(Span { start, end: at }, piece.target, piece.clearance())
   }
-}
-
-fn Planner.add_hole(edit self, piece: Piece, freed: Span) {
-  hole = @holes.add(freed, piece.target)
-  edit queue = if hole.size() == piece.clearance() { @whole } else { @partial }
-  queue.push_back(hole)
 }
 
 // Cutting `part` out of a piece can split a hole, or leave it as all that a piece needs. So this
 // adds the holes that touch it afresh.
 fn Planner.refresh_holes(edit self, part: Span) {
   var below = part.end + 1
-  while @holes.last_before(below) is some(hole) and part.start <= hole.end {
-    _ = @holes.remove(hole.start)
+  while @holes.open.last_before(below) is some(hole) and part.start <= hole.end {
+    @holes.remove(hole)
     @vacate(hole)
     below = hole.start
   }
 }
 
-fn Planner.next_hole(edit self) -> Span? {
-  loop {
-    hole = try (@whole.pop_front() else @partial.pop_front())
-    if @holes.has(hole) { return hole }
-  }
-}
-
 fn Planner.fill(edit self, piece: Piece, hole: Span) {
-  _ = @holes.remove(hole.start)
+  @holes.remove(hole)
   part = if hole.size() == piece.clearance() { piece.target } else { hole }
   from = part.start - piece.distance
   size = part.size()
@@ -177,8 +160,11 @@ fn Planner.obstacle_beside(self, piece: Piece, hole: Span) -> Span {
   front = piece.front()
   var below = Span { start: front.start, end: hole.start }
   var above = Span { start: hole.end, end: front.end }
-  if @holes.last_before(hole.start) is some(other) { below.start = max(below.start, other.end) }
-  if @holes.first_from(hole.end) is some(other) { above.end = min(above.end, other.start) }
+  if @holes.open.last_before(hole.start) is some(other) {
+    below.start = max(below.start, other.end)
+  }
+
+  if @holes.open.first_from(hole.end) is some(other) { above.end = min(above.end, other.start) }
   if below.size() == 0 or 0 < above.size() <= below.size() { above } else { below }
 }
 
@@ -195,7 +181,7 @@ fn Planner.widen(edit self, migration: Migration, piece: Piece, hole: Span) -> B
 
 // Fills every hole that there is, and those that this opens.
 fn Planner.fill_holes(edit self, migration: Migration) {
-  while @next_hole() is some(hole) {
+  while @holes.next() is some(hole) {
     piece = @piece_from(hole.start) else panic("every hole is in a piece")
     if hole.size() == piece.clearance() or not @widen(migration, piece, hole) { @fill(piece, hole) }
   }

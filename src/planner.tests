@@ -35,6 +35,12 @@ test "a narrow hole isn't threaded through a large block that's about to slide" 
   expect outline(Migration(before, after, 0)).size == 4
 }
 
+test "a wide hole isn't threaded through a large block while a narrow one waits" {
+  before = layout.parse("region 10031\na 1 9\nb 11 2\nc 15 13\nd 31 10000")
+  after = layout.parse("region 10031\nc 1 13\na 14 9\nd 27 10000\nb 10028 2")
+  expect outline(Migration(before, after, 0)).size <= 40
+}
+
 test "blocks that obstruct each other go in pieces, if that needs no parking" {
   expect outline(drawn("aabb.", ".bbaa"))
     == ["move 1 4 1 forward", "move 2 1 2 forward", "move 0 3 1 forward"]

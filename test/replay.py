@@ -58,9 +58,21 @@ def blocks(count, longest):
     return [(f"b{i}", rng.randint(1, longest)) for i in range(count)]
 
 
-# A full region of about 16 MB, shuffled. If holes that were split stay apart, it takes more steps.
+# A full region of about 16 MB, shuffled. If narrow holes don't wait for wide ones, it takes more steps.
 old = blocks(200, 160_000)
-assert replay(old, rng.sample(old, len(old)), 4096) <= 450_000
+assert replay(old, rng.sample(old, len(old)), 4096) <= 100_000
+
+# Two 8 MB blocks are swapped, and one spare byte changes ends.
+a, b = ("a", 2**23), ("b", 2**23)
+assert replay([a, b, (None, 1)], [(None, 1), b, a], 65536) <= 1000
+
+# The limit on steps, with the most blocks and the least scratch that it's promised for.
+for gap in (0, 1, 3, 255):
+    old = blocks(20, 1_000_000) + [(None, gap)]
+    new = rng.sample(old, len(old))
+    (sources, _), (targets, _) = offsets(old), offsets(new)
+    moving = [size for name, (at, size) in sources.items() if targets[name][0] != at]
+    assert replay(old, new, 256) <= 10 * (len(moving) + sum(moving) / 256)
 
 # Every block slides up by one byte, so each waits for the next.
 old = blocks(200_000, 40)
