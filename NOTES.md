@@ -1,17 +1,7 @@
 # Notes
 
 ## Open questions
-- **Does the number of steps matter, or only the bytes?** The spec's cost is bytes, so the planner
-  doesn't search for a short program, and doesn't stop at any length. Reversing four blocks of 4096
-  bytes, 16 bytes, 16 MB and 4100 bytes, in a full region with 8 KB of scratch, takes 4.2 million
-  steps. Parking 12 more bytes would take 5, and keep every rule that must hold. The planner could
-  try several parks and keep the best, which is slower, or refuse a program above a given length.
-- **May a block be added, dropped or resized?** The spec speaks only of moving blocks, so all three
-  are refused. Guessing that a block is dead could destroy it.
-- **Does a program have to survive a power cut?** The spec doesn't ask for that, so we assume that
-  it runs to its end. If it doesn't, blocks are left in pieces, and running it again from the top
-  destroys data. Resuming would need a saved position, scratch that survives the cut, and no step
-  that overlaps its own source.
+None.
 
 ## Rules that must always hold
 1. No step overwrites the only copy of a byte that's still needed.
@@ -28,7 +18,9 @@
 
 ## Other rules
 - If no blocks obstruct each other in a cycle, each block that moves takes exactly one copy.
-- A park takes all that's in one piece's way, or as much of it as fits. Parking one byte for each
-  cycle would cost fewer bytes, but could take a step for every byte.
-- Bytes are parked in the new layout's widest gap, unless scratch would hold more of them.
+- When no block can move whole, a free stretch of a target is widened by parking the bytes beside
+  it, if there's room for all of them or for enough to double it. Otherwise it's filled as it is.
+  Parking less would cost fewer bytes, but could take a step for every byte.
+- Bytes are parked in what's free of the new layout's widest gap, unless scratch would hold more of
+  them.
 - The same layouts and allowance always give the same program.

@@ -35,10 +35,11 @@ That prints:
     gps     2560    1408
 
 Both layouts have to give the same region size, and the same blocks with the same sizes, in any
-order. A name is one word, a block has at least one byte, and `#` begins a comment. Lines have to end
-with LF or CR LF. Numbers go up to 2^56, in decimal or `0x` hex. A decimal number that's padded
-with zeros, such as `00000100`, is refused, since it might be hex from a linker map. `--scratch` is
-how many bytes outside the region may be used, and is 0 by default.
+order, so a block can't be added, dropped or resized. A name is one word, a block has at least one
+byte, and `#` begins a comment. Lines have to end with LF or CR LF. Numbers go up to 2^56, in
+decimal or `0x` hex. A decimal number that's padded with zeros, such as `00000100`, is refused,
+since it might be hex from a linker map. `--scratch` is how many bytes outside the region may be
+used, and is 0 by default.
 
 List everything that has to be kept, even if it doesn't move. Any other byte counts as free, and may
 be overwritten.
@@ -49,10 +50,11 @@ Each line that isn't a comment is a copy, `KIND FROM TO SIZE DIRECTION`. Run the
 `forward` copy starts with its lowest byte and a `backward` one with its highest. A `move` takes
 bytes straight to their target, a `park` puts them aside, and an `unpark` takes them on from there.
 A listing that doesn't end with the line `# verified on labeled memory` was cut short. A program
-that's interrupted can't be run again from the top.
+has to run to its end. One that's interrupted can't be run again from the top.
 
-The cost is the bytes copied: once for each byte that has to move, and once more if it's parked.
-One spare byte, in a gap or in scratch, is enough for any plan.
+The cost is the bytes copied: once for each byte that has to move, and once more if it's parked. No
+byte is parked twice, and none is parked while a block that has to move has no other in its way. One
+spare byte, in a gap or in scratch, is enough for any plan.
 
 | Exit code | Meaning |
 |-|-|
@@ -61,16 +63,29 @@ One spare byte, in a gap or in scratch, is enough for any plan.
 | 2 | A layout or an option is wrong, or a file can't be read. |
 | 3 | The output couldn't be written. |
 
+## How long a program is
+
+With up to 20 blocks and at least 256 bytes of scratch, a program has at most
+
+    10 × (blocks that move + bytes that move ÷ allowance)
+
+steps, however narrow the gaps and however odd the offsets. **That figure is tested on drawn
+layouts. It isn't proved, and the command doesn't check it.** Of 70,000 drawn layouts, the worst
+took about half of the limit, and a search for bad ones reached about two thirds. A program needn't
+be the shortest there is.
+
+Twenty shuffled blocks in 1 MB, with 256 bytes free and 4 KB of scratch, typically take about 700
+steps, and cost 1% more than the bytes that move. About one in a hundred costs over 5% more. Other
+layouts can cost far more: swapping two blocks of the same size parks nearly all of one.
+
+There's no figure for more blocks or less scratch, so **look at the number of steps** there. With
+little or no scratch, a narrow gap can take a step for every byte or two, and a gigabyte moved that
+way uses up the machine's memory before anything is printed. Blocks that are aligned to N bytes, in
+offset and size, with a region and an allowance that are too, move at least N bytes a step.
+
 Time and memory depend on the number of blocks and steps, and not on the region's size. A step takes
 a few microseconds and about 100 bytes, so shuffling 50 blocks in a full 1 GB region with 64 KB of
-scratch takes a second or two.
-
-**Look at the number of steps before you use a program.** Nothing is parked while any byte can move
-directly, so a narrow gap, or offsets that differ by only a few bytes, can take a step for every
-byte or two, however much scratch there is. Sometimes a far shorter program exists, but the planner
-doesn't search for it. A gigabyte moved that way uses up the machine's memory before anything is
-printed. Blocks that are aligned to N bytes, in offset and size, with a region and an allowance that
-are too, move at least N bytes a step.
+scratch takes about a tenth of a second.
 
 ## What's proved, and what isn't
 
