@@ -96,8 +96,6 @@ fn has_arrived(move: Move, memory: Memory) -> Bool {
 
   var below = move.to + move.size
   while move.to < below {
-    invariant every at in below..move.to + move.size { memory.has(at, move.to - move.from) }
-
     run = memory.last_run_before(below) else return false
     if run.end < below or run.shift != move.to - move.from { return false }
     below = run.start

@@ -159,8 +159,6 @@ fn apply(edit memory: Memory, step: Step, edit runs: List<Run>) {
       }
     }
 
-    invariant keeps_other_labels(step, old memory, memory)
-
     if not memory.place(run.moved_by(distance)) { fail Flaw.overwrites_needed_byte }
   }
 

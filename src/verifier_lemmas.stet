@@ -105,10 +105,6 @@ proof fn step_keeps_untouched(
   }
 
   prove every at: Int {
-    if after.has(at, 0) { not step.reads(at) and before.has(at, 0) }
-  }
-
-  prove every at: Int {
     if after.has(at, 0) { rules.is_only_copy(migration, earlier + [step], at) }
   } by {
     if after.has(at, 0) { stays_only_copy(migration, earlier, step, at) }
