@@ -76,7 +76,7 @@ be the shortest there is.
 
 Twenty shuffled blocks in 1 MB, with 256 bytes free and 4 KB of scratch, typically take about 700
 steps, and cost 1% more than the bytes that move. About one in a hundred costs over 5% more. Other
-layouts can cost far more: swapping two blocks of the same size parks nearly all of one.
+layouts can cost far more: swapping two equal blocks in a full region parks all of one.
 
 There's no figure for more blocks or less scratch, so **look at the number of steps** there. With
 little or no scratch, a narrow gap can take a step for every byte or two, and a gigabyte moved that

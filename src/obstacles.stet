@@ -40,6 +40,7 @@ pub spec fn keeps_other_labels(step: Step, before: Memory, after: Memory) -> Boo
   }
 }
 
+// Notes the targets that a step has taken bytes from.
 pub fn Obstacles.record(
   edit self,
   moves: [Move],
@@ -75,7 +76,8 @@ fn last_untouched(memory: Memory, start: Int, end: Int) -> Int? {
   none
 }
 
-fn Obstacles.obstruct(edit self, index: Int, move: Move, memory: Memory) -> Bool {
+// Says whether another block still has a byte on this one's target.
+fn Obstacles.has_one_for(edit self, index: Int, move: Move, memory: Memory) -> Bool {
   claim if result { cannot_move(move, memory) }
   claim identical(@unchecked, old @unchecked)
 
@@ -104,6 +106,7 @@ fn has_arrived(move: Move, memory: Memory) -> Bool {
   true
 }
 
+// Says whether no block could move whole.
 pub fn Obstacles.allow_parking(edit self, moves: [Move], memory: Memory) -> Bool {
   proved require @are_those_of(moves, memory)
   claim if result {
@@ -117,7 +120,7 @@ pub fn Obstacles.allow_parking(edit self, moves: [Move], memory: Memory) -> Bool
 
     index = @unchecked.key_at(@unchecked.size - 1)
     move = moves[index]
-    if not @obstruct(index, move, memory) and not has_arrived(move, memory) { return false }
+    if not @has_one_for(index, move, memory) and not has_arrived(move, memory) { return false }
     @unchecked.swap_remove(index)
   }
 

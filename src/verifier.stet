@@ -214,7 +214,7 @@ pub fn verify(take migration: Migration, take steps: List<Step>) -> Verified {
     obstacles.record(moves, step, proof_only(before), proof_only(memory))
     proof step_is_as_described(moves, steps[..done], step, before, runs)
     proof step_keeps_untouched(migration, steps[..done], step, before, memory, runs)
-    proof parks_in_turn(migration, steps[..done], step, before)
+    proof park_is_last_resort(migration, steps[..done], step, before)
     prove steps[..done + 1] == steps[..done] + [step]
   }
 

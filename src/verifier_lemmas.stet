@@ -117,7 +117,7 @@ proof fn stays_only_copy(migration: Migration, earlier: [Step], step: Step, at: 
   claim rules.is_only_copy(migration, earlier + [step], at)
 }
 
-proof fn parks_in_turn(migration: Migration, earlier: [Step], step: Step, memory: Memory) {
+proof fn park_is_last_resort(migration: Migration, earlier: [Step], step: Step, memory: Memory) {
   require is_labeled_truly(memory, earlier), unshifted_are_untouched(migration, memory, earlier)
   require if step.kind == :park {
     every move in migration.moves { cannot_move(move, memory) }
