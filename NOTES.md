@@ -8,19 +8,29 @@ None.
 2. Every block ends intact at its target.
 3. A block that's already in place is never written.
 4. Bytes are parked only when every block that hasn't wholly arrived is obstructed: its target holds
-   the only copy of a byte of another block.
+   the only copy of a byte of another block. With `--resumable`, a byte of its own that hasn't
+   arrived counts too.
 5. Every step stays inside the region and the scratch allowance.
 6. The printed program is the one that was verified, and its printed cost is the bytes that it copies.
 7. A move is called impossible only if no program of copies could make it.
 8. A number that might be hex without its `0x`, because it's padded with zeros, never yields a
-   program.
+   program, or the places of `--locate`.
 9. No byte is parked twice.
+10. In a resumable program, no step's destination overlaps its source, and every step is `forward`.
+11. However often and wherever the power is cut, a resumable program that goes on from its count
+    ends with every block intact at its target.
+12. Whatever the unfinished step did to its destination, the places that `--locate` gives hold every
+    block whole.
 
 ## Other rules
-- If no blocks obstruct each other in a cycle, each block that moves takes exactly one copy.
+- If no blocks obstruct each other in a cycle, each block that moves takes exactly one copy. With
+  `--resumable`, it takes at most its size ÷ its distance, rounded up, and is parked only if that
+  saves steps.
 - When no block can move whole, a free stretch of a target is widened by parking the bytes beside
   it, if there's room for all of them or for enough to double it. Otherwise it's filled as it is.
   Parking less would cost fewer bytes, but could take a step for every byte.
 - Bytes are parked in what's free of the new layout's widest gap, unless scratch would hold more of
-  them.
-- The same layouts and allowance always give the same program.
+  them. With `--resumable`, the widest stretch that's free in both layouts comes between those two.
+- The same layouts, allowance and choice of `--resumable` always give the same program.
+- A COUNT that's badly written, or has no `--resumable`, exits with 2 even if the move is
+  impossible. One that's only too large exits with 1 then, since there's no number of steps.
