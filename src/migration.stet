@@ -8,6 +8,7 @@ pub fn Move.is_in_place(self) -> Bool { @from == @to }
 pub type Migration {
   pub readonly region_size: Size,
   pub readonly scratch_size: Size,
+  pub readonly is_resumable: Bool,     // Whether the program has to survive a power cut.
   pub readonly moves: List<Move>,      // One for each block, in order of target.
   pub readonly by_source: List<Size>,  // The indexes of the moves, in order of source.
 }
@@ -99,9 +100,16 @@ pub fn Mismatch.message(self) -> Text {
   }
 }
 
-pub fn Migration.new(before: Layout, after: Layout, scratch_size: Size) -> Migration {
+pub fn Migration.new(
+  before: Layout,
+  after: Layout,
+  scratch_size: Size,
+  is_resumable: Bool = false,
+) -> Migration {
   claim if succeeds {
-    result.goes_between(before, after) and result.scratch_size == scratch_size
+    result.goes_between(before, after)
+      and result.scratch_size == scratch_size
+      and result.is_resumable == is_resumable
   }
 
   claim succeeds
@@ -157,7 +165,7 @@ pub fn Migration.new(before: Layout, after: Layout, scratch_size: Size) -> Migra
     moves.push(Move { name: block.name, from, to: block.offset, size: block.size })
   }
 
-  Migration { region_size: after.region_size, scratch_size, moves, by_source }
+  Migration { region_size: after.region_size, scratch_size, is_resumable, moves, by_source }
 }
 
 // Returns the indexes of the moves whose blocks start out with a byte in `start..end`.

@@ -15,14 +15,21 @@ fn is_lost(migration: Migration, memory: [Int]) -> Bool {
 }
 
 // A block can move directly if it hasn't wholly arrived, and its target doesn't hold the only copy
-// of a byte of another block.
+// of a byte of another block. In a resumable program, any byte that hasn't arrived is in its way.
 fn has_direct_move(migration: Migration, memory: [Int]) -> Bool {
   migration.moves.any(move => {
     target = memory[move.to..move.to + move.size]
     has_arrived = target == List.filled_by(move.size, i => move.from + i)
     is_obstructed = target.any(label => {
-      migration.moves.any(other => other != move and other.from <= label < other.from + other.size)
-        and memory.count(held => held == label) == 1
+      owner = migration.moves.first_where(other => other.from <= label < other.from + other.size)
+        else return false
+      is_in_the_way = if migration.is_resumable {
+        memory[label - owner.from + owner.to] != label
+      } else {
+        owner != move
+      }
+
+      is_in_the_way and memory.count(held => held == label) == 1
     })
 
     not has_arrived and not is_obstructed
@@ -33,6 +40,11 @@ fn has_direct_move(migration: Migration, memory: [Int]) -> Bool {
 pub fn broken_rule(migration: Migration, steps: [Step]) -> Str? {
   var memory = List.filled_by(migration.region_size + migration.scratch_size, at => Int(at))
   for step in steps {
+    overlaps = step.from < step.to + step.size and step.to < step.from + step.size
+    if migration.is_resumable and (overlaps or step.direction != :forward) {
+      return "can't be repeated"
+    }
+
     if step.kind == :park and has_direct_move(migration, memory) { return "parked too soon" }
     for count in 0..step.size {
       i = if step.direction == :forward { count } else { step.size - 1 - count }

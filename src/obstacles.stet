@@ -1,9 +1,9 @@
-// Tells the verifier whether every block has either arrived or has another block in its way.
+// Tells the verifier whether every block has either arrived or has a byte in its way.
 //
 // That can only stop being true of a block when a step takes bytes from its target. So only those
 // blocks are looked at again, and a park doesn't cost more when there are more blocks.
 import ./memory { Memory }
-import ./migration { Move, targets_lie_in_order }
+import ./migration { Migration, Move }
 import ./program { Step }
 
 pub type Obstacles {
@@ -13,16 +13,24 @@ pub type Obstacles {
   search_ends: List<Int>,
 }
 
-// The block has wholly arrived, or a byte of another block hasn't left its target yet.
-pub spec fn cannot_move(move: Move, memory: Memory) -> Bool {
+// Without a copy that overlaps itself, a block has to wait for its own bytes to leave its target.
+fn can_obstruct_itself(move: Move, migration: Migration) -> Bool {
+  migration.is_resumable and not move.is_in_place()
+}
+
+// The block has wholly arrived, or a byte that's in its way hasn't left its target yet.
+pub spec fn cannot_move(move: Move, migration: Migration, memory: Memory) -> Bool {
   (every at in move.to..move.to + move.size { memory.has(at, move.to - move.from) })
     or any at in move.to..move.to + move.size {
-      memory.has(at, 0) and not (move.from <= at < move.from + move.size)
+      memory.has(at, 0)
+        and (can_obstruct_itself(move, migration) or not (move.from <= at < move.from + move.size))
     }
 }
 
-pub spec fn Obstacles.are_those_of(self, moves: [Move], memory: Memory) -> Bool {
-  every index, move in moves { @unchecked.has(index) or cannot_move(move, memory) }
+pub spec fn Obstacles.are_those_of(self, migration: Migration, memory: Memory) -> Bool {
+  every index, move in migration.moves {
+    @unchecked.has(index) or cannot_move(move, migration, memory)
+  }
 }
 
 pub fn Obstacles.new(moves: [Move]) -> Obstacles {
@@ -43,15 +51,16 @@ pub spec fn keeps_other_labels(step: Step, before: Memory, after: Memory) -> Boo
 // Notes the targets that a step has taken bytes from.
 pub fn Obstacles.record(
   edit self,
-  moves: [Move],
+  migration: Migration,
   step: Step,
   before: ProofOnly<Memory>,
   after: ProofOnly<Memory>,
 ) {
-  proved require targets_lie_in_order(moves), keeps_other_labels(step, before, after)
-  proved require @are_those_of(moves, before)
-  claim @are_those_of(moves, after)
+  proved require keeps_other_labels(step, before, after)
+  proved require @are_those_of(migration, before)
+  claim @are_those_of(migration, after)
 
+  moves = migration.moves
   first = moves.partition_point(move => move.to + move.size <= step.from)
   count = moves[first..].partition_point(move => move.to < step.from + step.size)
   for index in first..first + count {
@@ -76,13 +85,21 @@ fn last_untouched(memory: Memory, start: Int, end: Int) -> Int? {
   none
 }
 
-// Says whether another block still has a byte on this one's target.
-fn Obstacles.has_one_for(edit self, index: Int, move: Move, memory: Memory) -> Bool {
-  claim if result { cannot_move(move, memory) }
+// Says whether a byte that's in the block's way is still on its target.
+fn Obstacles.has_one_for(
+  edit self,
+  index: Int,
+  move: Move,
+  migration: Migration,
+  memory: Memory,
+) -> Bool {
+  claim if result { cannot_move(move, migration, memory) }
   claim identical(@unchecked, old @unchecked)
 
-  // A block isn't in its own way, so this leaves out the part of its target that it started on.
-  (start, end) = if move.from < move.to {
+  // If a block isn't in its own way, this leaves out the part of its target that it started on.
+  (start, end) = if can_obstruct_itself(move, migration) {
+    (move.to, move.to + move.size)
+  } else if move.from < move.to {
     (max(move.to, move.from + move.size), move.to + move.size)
   } else {
     (move.to, min(move.to + move.size, move.from))
@@ -94,7 +111,9 @@ fn Obstacles.has_one_for(edit self, index: Int, move: Move, memory: Memory) -> B
 }
 
 fn has_arrived(move: Move, memory: Memory) -> Bool {
-  claim if result { cannot_move(move, memory) }
+  claim if result {
+    every at in move.to..move.to + move.size { memory.has(at, move.to - move.from) }
+  }
 
   var below = move.to + move.size
   while move.to < below {
@@ -107,20 +126,23 @@ fn has_arrived(move: Move, memory: Memory) -> Bool {
 }
 
 // Says whether no block could move whole.
-pub fn Obstacles.allow_parking(edit self, moves: [Move], memory: Memory) -> Bool {
-  proved require @are_those_of(moves, memory)
+pub fn Obstacles.allow_parking(edit self, migration: Migration, memory: Memory) -> Bool {
+  proved require @are_those_of(migration, memory)
   claim if result {
-    every move in moves { cannot_move(move, memory) }
+    every move in migration.moves { cannot_move(move, migration, memory) }
   }
 
-  claim @are_those_of(moves, memory)
+  claim @are_those_of(migration, memory)
 
   while not @unchecked.is_empty() {
-    invariant @are_those_of(moves, memory)
+    invariant @are_those_of(migration, memory)
 
     index = @unchecked.key_at(@unchecked.size - 1)
-    move = moves[index]
-    if not @has_one_for(index, move, memory) and not has_arrived(move, memory) { return false }
+    move = migration.moves[index]
+    if not @has_one_for(index, move, migration, memory) and not has_arrived(move, memory) {
+      return false
+    }
+
     @unchecked.swap_remove(index)
   }
 

@@ -36,6 +36,11 @@ pub spec fn stays_inside(step: Step, migration: Migration) -> Bool {
   }
 }
 
+// The step goes forward, and its destination doesn't overlap its source.
+pub spec fn can_be_repeated(step: Step) -> Bool {
+  step.direction == :forward and every at in step.to..step.to + step.size { not step.reads(at) }
+}
+
 // A step takes all of its bytes to their targets, unless it's a park and no block could move.
 pub spec fn parks_as_last_resort(migration: Migration, steps: [Step]) -> Bool {
   every index, step in steps {
@@ -61,11 +66,13 @@ pub spec fn has_no_direct_move(migration: Migration, steps: [Step]) -> Bool {
   }
 }
 
-// The block's target holds the only copy of a byte of another block.
+// The block's target holds the only copy of a byte of another block. In a resumable program, one
+// of its own that hasn't arrived is in its way too.
 pub spec fn is_obstructed(move: Move, migration: Migration, steps: [Step]) -> Bool {
   any at in move.to..move.to + move.size {
     is_only_copy(migration, steps, at)
-      and not (move.from <= origin(steps, at) < move.from + move.size)
+      and (not (move.from <= origin(steps, at) < move.from + move.size)
+        or (migration.is_resumable and not has_arrived(move, steps, at)))
   }
 }
 

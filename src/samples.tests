@@ -14,8 +14,8 @@ pub fn layout_text(picture: Str) -> Text {
   text
 }
 
-pub fn drawn(before: Str, after: Str, scratch: Size = 0) -> Migration {
-  Migration(layout.parse(layout_text(before)), layout.parse(layout_text(after)), scratch)
+pub fn drawn(before: Str, after: Str, scratch: Size = 0, resumable: Bool = false) -> Migration {
+  Migration(layout.parse(layout_text(before)), layout.parse(layout_text(after)), scratch, resumable)
 }
 
 // Returns up to 8 blocks in a nearly full region. The new layout either shuffles them or swaps a

@@ -11,6 +11,7 @@ import ./rules
 pub table Flaw           | message: Str {
   out_of_bounds          | "a step is empty, or leaves the region or the scratch allowance"
   wrong_direction        | "a step overwrites its own source before it has read it"
+  cannot_be_repeated     | "a step of a resumable program goes backward, or overlaps its source"
   writes_block_in_place  | "a step writes to a block that's already in place"
   reads_free_byte        | "a step copies a byte that isn't needed"
   overwrites_needed_byte | "a step overwrites the only copy of a byte that's needed"
@@ -27,6 +28,9 @@ pub type Verified { pub readonly migration: Migration, pub readonly steps: List<
   claim every step in @steps { rules.stays_inside(step, @migration) }
   claim rules.parks_as_last_resort(@migration, @steps)
   claim rules.parks_no_byte_twice(@steps)
+  claim if @migration.is_resumable {
+    every step in @steps { rules.can_be_repeated(step) }
+  }
 
 fn is_in_bounds(migration: Migration, start: Int, size: Int) -> Bool {
   region_end = migration.region_size
@@ -39,6 +43,10 @@ fn has_safe_direction(step: Step) -> Bool {
     :forward => step.to <= step.from or step.to >= step.from + step.size
     :backward => step.to >= step.from or step.to + step.size <= step.from
   }
+}
+
+fn is_repeatable(step: Step) -> Bool {
+  step.direction == :forward and (step.to - step.from).abs() >= step.size
 }
 
 // Says whether a step that copies this run does what its kind and its block say.
@@ -196,7 +204,7 @@ pub fn verify(take migration: Migration, take steps: List<Step>) -> Verified {
   var runs = List<Run>()
   for done, step in steps {
     invariant is_labeled_truly(memory, steps[..done])
-    invariant obstacles.are_those_of(moves, memory)
+    invariant obstacles.are_those_of(migration, memory)
     invariant unshifted_are_untouched(migration, memory, steps[..done])
     invariant rules.parks_as_last_resort(migration, steps[..done])
     invariant rules.parks_no_byte_twice(steps[..done])
@@ -204,14 +212,15 @@ pub fn verify(take migration: Migration, take steps: List<Step>) -> Verified {
     spec before = memory
     if not is_in_bounds(migration, step.from, step.size) { fail Flaw.out_of_bounds }
     if not is_in_bounds(migration, step.to, step.size) { fail Flaw.out_of_bounds }
+    if migration.is_resumable and not is_repeatable(step) { fail Flaw.cannot_be_repeated }
     if not in_place.is_free(step.to, step.to + step.size) { fail Flaw.writes_block_in_place }
-    if step.kind == :park and not obstacles.allow_parking(moves, memory) {
+    if step.kind == :park and not obstacles.allow_parking(migration, memory) {
       fail Flaw.parks_too_soon
     }
 
     apply(edit memory, step, edit runs)
     if not runs.all(run => is_as_described(moves, step, run)) { fail Flaw.misdescribed }
-    obstacles.record(moves, step, proof_only(before), proof_only(memory))
+    obstacles.record(migration, step, proof_only(before), proof_only(memory))
     proof step_is_as_described(moves, steps[..done], step, before, runs)
     proof step_keeps_untouched(migration, steps[..done], step, before, memory, runs)
     proof park_is_last_resort(migration, steps[..done], step, before)

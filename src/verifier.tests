@@ -88,6 +88,34 @@ test "a block isn't obstructed by its own bytes" {
   expect flaw(drawn(sliding.0, sliding.1, scratch: 2), [step(:park, 0, 8, 2)]) == :parks_too_soon
 }
 
+test "a resumable step goes forward, and doesn't overlap its source" {
+  up = drawn("aa.", ".aa", resumable: true)
+  expect flaw(up, [step(:move, 1, 2, 1), step(:move, 0, 1, 1)]) is none
+  expect flaw(up, [step(:move, 0, 1, 2, direction: :backward)]) == :cannot_be_repeated
+  expect flaw(up, [step(:move, 1, 2, 1, direction: :backward)]) == :cannot_be_repeated
+  expect flaw(drawn(".aa", "aa.", resumable: true), [step(:move, 1, 0, 2)]) == :cannot_be_repeated
+}
+
+test "in a resumable program, a block is obstructed by its own bytes until they've left" {
+  migration = drawn("aaa.", ".aaa", scratch: 3, resumable: true)
+  whole: List<Step> = [step(:park, 0, 4, 3), step(:unpark, 4, 1, 3)]
+  expect flaw(migration, whole) is none
+  expect model.broken_rule(migration, whole) is none
+
+  // Only bytes that have arrived are left on the target, so the last one has to go directly.
+  late: List<Step> = [step(:park, 1, 4, 2), step(:unpark, 4, 2, 2), step(:park, 0, 4, 1)]
+  expect flaw(migration, late) == :parks_too_soon
+  expect model.broken_rule(migration, late) == "parked too soon"
+}
+
+test "a block that's in its own way isn't parked while another could move" {
+  migration = drawn("aaa.b.", ".aaa.b", scratch: 3, resumable: true)
+  direct: List<Step> = [step(:move, 4, 5, 1, 1)]
+  slide: List<Step> = [step(:park, 0, 6, 3), step(:unpark, 6, 1, 3)]
+  expect flaw(migration, direct + slide) is none
+  expect flaw(migration, slide + direct) == :parks_too_soon
+}
+
 test "a block that has partly arrived still has to move" {
   migration = drawn("aabbcc..", "bbaa..cc", scratch: 2)
   part = each(step(:move, 4, 6, 1, 2), step(:move, 5, 7, 1, 2))

@@ -120,7 +120,7 @@ proof fn stays_only_copy(migration: Migration, earlier: [Step], step: Step, at: 
 proof fn park_is_last_resort(migration: Migration, earlier: [Step], step: Step, memory: Memory) {
   require is_labeled_truly(memory, earlier), unshifted_are_untouched(migration, memory, earlier)
   require if step.kind == :park {
-    every move in migration.moves { cannot_move(move, memory) }
+    every move in migration.moves { cannot_move(move, migration, memory) }
   }
 
   claim if step.kind == :park { rules.has_no_direct_move(migration, earlier) }
