@@ -3,6 +3,9 @@
 // Those that let a whole piece go come first, so that a piece is only cut when it has to be. Every
 // cut costs a step, so next is the hole that carries the most bytes for each cut. Narrow ones
 // mostly wait, and are joined by the wider ones that come past.
+//
+// In a resumable program, a piece can't slide over itself in one copy. Its hole waits for those
+// that do let a piece go in one, and then comes before the rest.
 import ./spans { Span, SpanSet }
 
 // One turn in this many goes to the oldest hole. Without that, a wide hole could be threaded all
@@ -15,21 +18,28 @@ fn goes_before(a: Ranked, b: Ranked) -> Bool { (-a.worth, a.number) < (-b.worth,
 
 pub type Holes {
   pub readonly open: SpanSet = SpanSet(),  // Each is in one piece.
-  // In these three, an entry whose hole has since changed or been filled is skipped.
+  is_resumable: Bool,
+  // In these four, an entry whose hole has since changed or been filled is skipped.
   whole: Deque<Span> = Deque(),
+  sliding: List<Span> = [],  // The newest is first to go, so a piece that has begun carries on.
   best_first: Heap<Ranked> = Heap(),
   oldest_first: Deque<Span> = Deque(),
   ranked_count: Int = 0,
   turn: Int = 0,
 }
 
-pub fn Holes.new() -> Holes { Holes {} }
+pub fn Holes.new(is_resumable: Bool = false) -> Holes { Holes { is_resumable } }
 
 // Adds bytes that have become free in a piece's target. It goes whole once `clearance` bytes are.
 pub fn Holes.add(edit self, freed: Span, target: Span, clearance: Int) {
   hole = @open.add(freed, target)
   if hole.size() == clearance {
-    @whole.push_back(hole)
+    if @is_resumable and clearance < target.size() {
+      @sliding.push(hole)
+    } else {
+      @whole.push_back(hole)
+    }
+
     return
   }
 
@@ -46,6 +56,10 @@ pub fn Holes.remove(edit self, hole: Span) { _ = @open.remove(hole.start) }
 // Returns the hole whose turn it is. The caller has to fill it or widen it.
 pub fn Holes.next(edit self) -> Span? {
   while @whole.pop_front() is some(hole) {
+    if @open.has(hole) { return hole }
+  }
+
+  while @sliding.pop() is some(hole) {
     if @open.has(hole) { return hole }
   }
 

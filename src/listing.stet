@@ -76,6 +76,7 @@ fn add_summary(edit out: Text, migration: Migration, steps: [Step]) {
   out.add("# cost: {cost} in {steps.size} {noun}\n")
   out.add("# parked: {count_of_bytes(bytes_copied(steps, :park))}\n")
   out.add("# scratch used: {count_of_bytes(scratch_used(steps, migration.region_size))}\n")
+  if migration.is_resumable { out.add("# resumable after a power cut\n") }
   out.add("# verified on labeled memory\n")
 }
 

@@ -1,4 +1,4 @@
-// relayout OLD NEW [--scratch BYTES]
+// relayout OLD NEW [--scratch BYTES] [--resumable]
 import cli
 import io
 import system
@@ -14,6 +14,7 @@ data Options {
   before: cli.File,
   after: cli.File,
   scratch: Text = "0",  // how many bytes outside the region may be used
+  resumable: Bool,      // plan steps that can be repeated after a power cut
 }
 
 Options is cli.Cli {
@@ -35,13 +36,15 @@ fn read_layout(file: cli.File) -> Layout {
 
 fn read_migration(options: Options) -> Migration {
   claim if succeeds {
-    layout.spells(options.scratch, result.scratch_size) and any read_layout(old_file) returned was {
-      any read_layout(new_file) returned now {
-        identical(old_file, options.before)
-          and identical(new_file, options.after)
-          and result.goes_between(was, now)
+    layout.spells(options.scratch, result.scratch_size)
+      and result.is_resumable == options.resumable
+      and any read_layout(old_file) returned was {
+        any read_layout(new_file) returned now {
+          identical(old_file, options.before)
+            and identical(new_file, options.after)
+            and result.goes_between(was, now)
+        }
       }
-    }
   }
 
   scratch_size = layout.parse_size(options.scratch) catch problem {
@@ -50,7 +53,9 @@ fn read_migration(options: Options) -> Migration {
 
   before = read_layout(options.before)
   after = read_layout(options.after)
-  Migration(before, after, scratch_size) catch e { fail Failure.bad_input(e.message()) }
+  Migration(before, after, scratch_size, options.resumable) catch e {
+    fail Failure.bad_input(e.message())
+  }
 }
 
 fn verified_plan(take migration: Migration) -> Verified {

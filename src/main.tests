@@ -79,6 +79,80 @@ test "one spare byte is enough" with scenarios {
   })
 }
 
+fn with_resumable_cases(scene: fn()) {
+  files = [
+    ("log_old", "region 16\nlog 0 12\n"),
+    ("log_new", "region 16\nlog 4 12\n"),
+    ("three_old", "region 20\nboot 0 4\ntrips 8 8\ncfg 16 4\n"),
+    ("three_new", "region 20\ncfg 12 4\ntrips 4 8\nboot 0 4\n"),
+    ("swap_old", "region 5\na 0 2\nb 2 2\n"),
+    ("swap_new", "region 5\nb 1 2\na 3 2\n"),
+  ]
+  with_files(files, scene)
+}
+
+test "a resumable program has no copy that overlaps itself" with scenarios {
+  expected = """
+    # region 16 bytes, scratch allowance 0 bytes
+    # log goes from 0 to 4
+    move   region+8   region+12  4  forward  # log
+    move   region+4   region+8   4  forward  # log
+    move   region+0   region+4   4  forward  # log
+    # cost: 12 bytes in 3 steps
+    # parked: 0 bytes
+    # scratch used: 0 bytes
+    # resumable after a power cut
+    # verified on labeled memory
+
+    """
+  with_resumable_cases(() => {
+    expect run_command("log_old log_new --resumable") == CommandResult { stdout: expected }
+  })
+}
+
+test "a resumable program doesn't park a block if that would save no steps" with scenarios {
+  expected = """
+    # region 20 bytes, scratch allowance 64 bytes
+    # boot stays at 0
+    # trips goes from 8 to 4
+    # cfg goes from 16 to 12, obstructed by trips
+    move   region+8   region+4   4  forward  # trips
+    move   region+12  region+8   4  forward  # trips
+    move   region+16  region+12  4  forward  # cfg
+    # cost: 12 bytes in 3 steps
+    # parked: 0 bytes
+    # scratch used: 0 bytes
+    # resumable after a power cut
+    # verified on labeled memory
+
+    """
+  with_resumable_cases(() => {
+    expect run_command("three_old three_new --scratch 64 --resumable")
+      == CommandResult { stdout: expected }
+  })
+}
+
+test "one spare byte is enough for a resumable program" with scenarios {
+  expected = """
+    # region 5 bytes, scratch allowance 0 bytes
+    # b goes from 2 to 1, obstructed by a
+    # a goes from 0 to 3, obstructed by b
+    move   region+1  region+4  1 forward  # a
+    move   region+2  region+1  1 forward  # b
+    move   region+3  region+2  1 forward  # b
+    move   region+0  region+3  1 forward  # a
+    # cost: 4 bytes in 4 steps
+    # parked: 0 bytes
+    # scratch used: 0 bytes
+    # resumable after a power cut
+    # verified on labeled memory
+
+    """
+  with_resumable_cases(() => {
+    expect run_command("swap_old swap_new --resumable") == CommandResult { stdout: expected }
+  })
+}
+
 test "layouts that are the same need no steps and no scratch" with scenarios {
   with_tool(() => {
     outcome = run_command("old old")
@@ -94,6 +168,7 @@ test "prints no steps if there's no plan, or the input is wrong" with scenarios 
   with_tool(() => {
     expect run_command("old new")
       == refusal(1, "the region is full, so this needs --scratch of 1 byte or more")
+    expect run_command("old new --resumable") == run_command("old new")
     expect run_command("old missing") == refusal(2, "missing: no such file or folder")
     expect run_command("old overlapping") == refusal(2, "overlapping:3: trips overlaps faults")
     expect run_command("old misspelled")

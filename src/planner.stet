@@ -12,6 +12,9 @@
 // When the holes run out, every byte that's left lies on another one's target, so they form cycles
 // and take up just their own targets. All of the parking space is then free, and parking a stretch
 // opens a new hole.
+//
+// In a resumable program, a piece that overlaps its target is in its own way. It slides a part at a
+// time, and any piece that can go whole goes first.
 import sorted
 import ./holes { Holes }
 import ./migration { Migration }
@@ -37,7 +40,7 @@ fn Piece.front(self) -> Span {
 type Planner {
   parking: Parking,
   pieces: sorted.SortedMap<Int, Piece> = sorted.SortedMap.new(),  // By the target's end.
-  holes: Holes = Holes(),
+  holes: Holes,
   steps: List<Step> = [],
 }
 
@@ -50,7 +53,7 @@ fn safe_direction(from: Int, to: Int, size: Int) -> Direction {
 }
 
 fn Planner.new(migration: Migration, take parking: Parking) -> Planner {
-  var planner = Planner { parking }
+  var planner = Planner { parking, holes: Holes(migration.is_resumable) }
   for block, move in migration.moves {
     if move.is_in_place() { continue }
     planner.add_piece(Piece { target: target_of(move), distance: move.to - move.from, block })
@@ -104,9 +107,9 @@ fn Planner.refresh_holes(edit self, part: Span) {
   }
 }
 
-fn Planner.fill(edit self, piece: Piece, hole: Span) {
+// Takes `part` of a piece to its target, which fills the hole.
+fn Planner.fill(edit self, piece: Piece, hole: Span, part: Span) {
   @holes.remove(hole)
-  part = if hole.size() == piece.clearance() { piece.target } else { hole }
   from = part.start - piece.distance
   size = part.size()
   direction = safe_direction(from, part.start, size)
@@ -183,7 +186,11 @@ fn Planner.widen(edit self, migration: Migration, piece: Piece, hole: Span) -> B
 fn Planner.fill_holes(edit self, migration: Migration) {
   while @holes.next() is some(hole) {
     piece = @piece_from(hole.start) else panic("every hole is in a piece")
-    if hole.size() == piece.clearance() or not @widen(migration, piece, hole) { @fill(piece, hole) }
+    if hole.size() < piece.clearance() {
+      if not @widen(migration, piece, hole) { @fill(piece, hole, hole) }
+    } else {
+      @fill(piece, hole, if migration.is_resumable { hole } else { piece.target })
+    }
   }
 }
 

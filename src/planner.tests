@@ -19,6 +19,13 @@ test "a block slides over itself in one copy, in the safe direction" {
   expect outline(drawn(".aaaa", "aaaa.")) == ["move 1 0 4 forward"]
 }
 
+test "in a resumable program, a block slides its distance at a time, from its leading end" {
+  expect outline(drawn("aaaaa..", "..aaaaa", resumable: true))
+    == ["move 3 5 2 forward", "move 1 3 2 forward", "move 0 2 1 forward"]
+  expect outline(drawn("..aaaaa", "aaaaa..", resumable: true))
+    == ["move 2 0 2 forward", "move 4 2 2 forward", "move 6 4 1 forward"]
+}
+
 test "a move comes after those that obstruct it" {
   expect outline(drawn("aabbcc.", ".aabbcc"))
     == ["move 4 5 2 backward", "move 2 3 2 backward", "move 0 1 2 backward"]
@@ -161,14 +168,19 @@ fn arrangements(parts: [Str]) -> List<Text> {
 test "every rearrangement of a few small blocks keeps every rule" {
   parts = each("a bb ccc dddd", "a bb ccc . .", "aa bb ccccc .").words().list()
   scratch = each(0, 1, 2, 4)
+  resumable = each(false, true)
   pictures = arrangements(parts)
   for before in pictures {
-    for after in pictures { expect_a_good_plan(drawn(before, after, scratch)) }
+    for after in pictures { expect_a_good_plan(drawn(before, after, scratch, resumable)) }
   }
 }
 
 test "random migrations keep every rule" (seed: Int) {
-  for round in 0..10 { expect_a_good_plan(random_migration(seed *% 10 +% round)) }
+  for round in 0..10 {
+    for resumable in [false, true] {
+      expect_a_good_plan(random_migration(seed *% 10 +% round, resumable))
+    }
+  }
 }
 
 fn bytes_that_move(migration: Migration) -> Int {
@@ -222,7 +234,8 @@ test "if no blocks obstruct each other in a cycle, each takes one copy" {
 }
 
 test "the order of a layout's lines doesn't change the program" (seed: Int) {
-  migration = random_migration(seed)
+  resumable = each(false, true)
+  migration = random_migration(seed, resumable)
   steps = plan(migration) catch _ { return }
   var rng = random.new(seed), moves = migration.moves
   var before = "region {migration.region_size}\n", after = "region {migration.region_size}\n"
@@ -230,17 +243,20 @@ test "the order of a layout's lines doesn't change the program" (seed: Int) {
   for move in moves { before.add("{move.name} {move.from} {move.size}\n") }
   rng.shuffle(edit moves)
   for move in moves { after.add("{move.name} {move.to} {move.size}\n") }
-  expect plan(Migration(layout.parse(before), layout.parse(after), migration.scratch_size)) == steps
+  expect plan(
+    Migration(layout.parse(before), layout.parse(after), migration.scratch_size, resumable)
+  ) == steps
 }
 
 fn magnified(picture: Str) -> Text { picture.char_list().map(c => "{c}".repeat(8)).join("") }
 
 test "blocks that are aligned move in aligned steps" {
   pictures = arrangements(["a", "bb", "ccccc", "."])
-  scratch = each(0, 16)
+  scratch = each(0, 16, 24, 56)
+  resumable = each(false, true)
   for before in pictures {
     for after in pictures {
-      steps = plan(drawn(magnified(before), magnified(after), scratch))
+      steps = plan(drawn(magnified(before), magnified(after), scratch, resumable))
       expect steps.all(step => step.from % 8 == 0 and step.to % 8 == 0 and step.size % 8 == 0)
     }
   }

@@ -20,7 +20,7 @@ pub fn drawn(before: Str, after: Str, scratch: Size = 0, resumable: Bool = false
 
 // Returns up to 8 blocks in a nearly full region. The new layout either shuffles them or swaps a
 // few, which tends to leave some in place.
-pub fn random_migration(seed: Int) -> Migration {
+pub fn random_migration(seed: Int, resumable: Bool = false) -> Migration {
   var rng = random.new(seed), parts = List<Text>()
   longest = [2, 5, 20][rng.below(3)]
   for name in "abcdefgh".first_bytes(1 + rng.below(8)).chars {
@@ -36,7 +36,7 @@ pub fn random_migration(seed: Int) -> Migration {
     for _ in 0..rng.below(3) { parts.swap(rng.below(parts.size), rng.below(parts.size)) }
   }
 
-  drawn(before, parts.join(""), [0, 1, 3, 8, 100][rng.below(5)])
+  drawn(before, parts.join(""), [0, 1, 3, 8, 100][rng.below(5)], resumable)
 }
 
 // Returns a number from 1 to about `most`, and is as likely to give a short one as a long one.

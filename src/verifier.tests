@@ -147,7 +147,7 @@ type Damage = drop | repeat | hasten | reverse | shift_from(Nudge) | shift_to(Nu
 type Nudge = Int where -3 <= it <= 3
 
 test "a damaged program is refused, unless it still keeps every rule" (seed: Int, damage: Damage) {
-  migration = random_migration(seed)
+  migration = random_migration(seed, each(false, true))
   planned = planner.plan(migration) catch _ { return }
   for at in 0..planned.size {
     var steps = copy planned
@@ -170,7 +170,7 @@ test "a damaged program is refused, unless it still keeps every rule" (seed: Int
 }
 
 test "a park is refused just when the model finds a block that could move" (seed: Int) {
-  migration = random_migration(seed)
+  migration = random_migration(seed, each(false, true))
   if migration.scratch_size == 0 { return }
   planned = planner.plan(migration)
   park = step(:park, 0, migration.region_size, 1)
