@@ -182,14 +182,35 @@ fn Planner.widen(edit self, migration: Migration, piece: Piece, hole: Span) -> B
   true
 }
 
+// Moves the leading part of a piece that's in its own way, and whose front is free. A direct step
+// carries as many bytes as the piece's distance. Parking takes two steps, so it has to carry more
+// than twice that. It carries a multiple of it, or all that's left, so that every park saves a
+// step.
+fn Planner.slide(edit self, migration: Migration, piece: Piece, front: Span) {
+  var room = @parking.room_for(piece.target.size())
+  if room.size() < piece.target.size() { room.end -= room.size() % front.size() }
+  if room.size() <= 2 * front.size() {
+    @fill(piece, front, front)
+  } else {
+    @park(
+      migration,
+      piece,
+      if piece.distance > 0 { front.start - room.size() } else { front.end },
+      room,
+    )
+  }
+}
+
 // Fills every hole that there is, and those that this opens.
 fn Planner.fill_holes(edit self, migration: Migration) {
   while @holes.next() is some(hole) {
     piece = @piece_from(hole.start) else panic("every hole is in a piece")
     if hole.size() < piece.clearance() {
       if not @widen(migration, piece, hole) { @fill(piece, hole, hole) }
+    } else if migration.is_resumable and hole.size() < piece.target.size() {
+      @slide(migration, piece, hole)
     } else {
-      @fill(piece, hole, if migration.is_resumable { hole } else { piece.target })
+      @fill(piece, hole, piece.target)
     }
   }
 }

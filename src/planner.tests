@@ -26,6 +26,27 @@ test "in a resumable program, a block slides its distance at a time, from its le
     == ["move 2 0 2 forward", "move 4 2 2 forward", "move 6 4 1 forward"]
 }
 
+test "a sliding block is parked just when that saves steps" {
+  expect outline(drawn("aaaa..", "..aaaa", scratch: 9, resumable: true))
+    == ["move 2 4 2 forward", "move 0 2 2 forward"]
+  expect outline(drawn("aaaaa..", "..aaaaa", scratch: 9, resumable: true))
+    == ["park 0 7 5 forward", "unpark 7 2 5 forward"]
+  expect outline(drawn("..aaaaaaa", "aaaaaaa..", scratch: 6, resumable: true))
+    == ["park 2 9 6 forward", "unpark 9 0 6 forward", "move 8 6 1 forward"]
+  expect outline(drawn("..aaaaaaaa", "aaaaaaaa..", scratch: 5, resumable: true))
+    .all(line => line.starts_with("move"))
+}
+
+test "a block goes as soon as a slide has cleared its way" {
+  expect outline(drawn("baaaaaa..c..", ".baaaaaa.c..", scratch: 3, resumable: true)) == [
+    "park 4 12 3 forward",
+    "unpark 12 5 3 forward",
+    "park 1 12 3 forward",
+    "move 0 1 1 forward",
+    "unpark 12 2 3 forward",
+  ]
+}
+
 test "a move comes after those that obstruct it" {
   expect outline(drawn("aabbcc.", ".aabbcc"))
     == ["move 4 5 2 backward", "move 2 3 2 backward", "move 0 1 2 backward"]
@@ -142,9 +163,13 @@ fn expect_a_good_plan(migration: Migration) {
     if step.kind != :park { continue }
     expect_to_park_in_the_best_place(migration, steps[..index], step)
 
-    // A park clears some of the target of the block that it names.
+    // A park clears some of the target of the block that it names. It takes nothing else, unless
+    // it's the end of a slide, and takes all that's left of that block.
     move = migration.moves[step.block]
-    expect move.to <= step.from and step.from + step.size <= move.to + move.size
+    end = step.from + step.size
+    expect move.to < end and step.from < move.to + move.size
+    expect (move.to <= step.from and end <= move.to + move.size)
+      or (migration.is_resumable and move.from <= step.from and end <= move.from + move.size)
   }
 
   // Each byte that has to move is copied once, or twice if it's parked.
@@ -231,6 +256,45 @@ test "if no blocks obstruct each other in a cycle, each takes one copy" {
       }
     }
   }
+}
+
+// With no cycle, a block is only parked to make room for itself, so all of its steps name it.
+fn expect_little_wear(migration: Migration) {
+  steps = verifier.verify(migration, plan(migration)).steps
+  for index, move in migration.moves {
+    if move.from == move.to { continue }
+    own = steps.filter(step => step.block == index)
+    parks = own.filter(step => step.kind == :park)
+    expect parks.all(
+      park => move.from <= park.from and park.from + park.size <= move.from + move.size
+    )
+    expect own.size + parks.size <= move.size.ceil_div((move.to - move.from).abs())
+  }
+}
+
+test "with no cycle, a block takes its size ÷ its distance in steps, less one for each park" {
+  pictures = arrangements(["a", "bbb", "cccccccc", ".", ".", "."])
+  scratch = each(0, 3, 7, 8)
+  for before in pictures {
+    for after in pictures {
+      migration = drawn(before, after, scratch, resumable: true)
+      if has_an_order(migration) { expect_little_wear(migration) }
+    }
+  }
+}
+
+test "random blocks with no cycle are parked only if that saves steps" (seed: Int) {
+  for round in 0..10 {
+    migration = random_migration(seed *% 10 +% round, resumable: true)
+    if has_an_order(migration) { expect_little_wear(migration) }
+  }
+}
+
+test "1 MB slides by 4 bytes through 4 KB of scratch in 512 steps" {
+  low = layout.parse("region 1048580\nlog 0 1048576")
+  high = layout.parse("region 1048580\nlog 4 1048576")
+  expect outline(Migration(low, high, 4096, is_resumable: true)).size == 512
+  expect outline(Migration(high, low, 4096, is_resumable: true)).size == 512
 }
 
 test "the order of a layout's lines doesn't change the program" (seed: Int) {
