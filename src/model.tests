@@ -86,6 +86,15 @@ pub fn gap_sizes(migration: Migration) -> List<Int> {
   sizes
 }
 
+// Returns, for each address, whether no block has a byte there in either layout.
+pub fn free_in_both(migration: Migration) -> List<Bool> {
+  List.filled_by(migration.region_size, at => {
+    migration.moves.all(
+      move => [move.from, move.to].all(start => not (start <= at < start + move.size))
+    )
+  })
+}
+
 // Returns, for each address, whether it holds no needed byte after the steps.
 pub fn free_bytes(migration: Migration, steps: [Step]) -> List<Bool> {
   var is_free = List.filled(migration.region_size + migration.scratch_size, true)

@@ -1,7 +1,10 @@
 // Where bytes can be parked: in scratch, and in the new layout's widest gap as its old bytes leave.
-// No block has its target in either, so parked bytes are never in the way and never move twice.
+// A resumable program can also use the widest stretch that's free in both layouts. No block has its
+// target in any of them, so parked bytes are never in the way and never move twice.
 import ./migration { Migration, is_target }
-import ./spans { Span, SpanSet, gaps, is_in_any, target_of }
+import ./spans { Span, SpanSet, gaps, is_in_any, source_of, target_of }
+
+const nowhere = Span { start: 0, end: 0 }
 
 type Space {
   bounds: Span,
@@ -23,10 +26,27 @@ fn Space.widest(edit self) -> Span {
     @widest_first.pop(is_wider)
   }
 
-  Span { start: 0, end: 0 }
+  nowhere
 }
 
-pub type Parking { gap: Space, scratch: Space }
+pub type Parking {
+  gap: Space,
+  stretch: Space = Space { bounds: nowhere },  // It's nowhere if the gap includes it.
+  scratch: Space,
+}
+
+fn widest_free_in_both(migration: Migration) -> Span {
+  var taken = migration.moves.map(source_of) + migration.moves.map(target_of)
+  taken.push(Span { start: migration.region_size, end: migration.region_size })
+  taken.sort_by_int(span => span.start)
+  var widest = nowhere, start = 0
+  for span in taken {
+    if span.start - start > widest.size() { widest = Span { start, end: span.start } }
+    start = max(start, span.end)
+  }
+
+  widest
+}
 
 // The span is in the region, and no block of the new layout has a byte in it.
 spec fn is_gap(migration: Migration, span: Span) -> Bool {
@@ -51,9 +71,14 @@ pub fn Parking.new(migration: Migration) -> Parking {
   all_gaps = gaps(targets, region_size)
   prove every at: Int { is_in_any(targets, at) == is_target(migration.moves, at) }
 
-  widest_gap = all_gaps.max_by(gap => gap.size()) else Span { start: 0, end: 0 }
+  widest_gap = all_gaps.max_by(gap => gap.size()) else nowhere
   scratch = Span { start: region_size, end: region_size + migration.scratch_size }
   var parking = Parking { gap: Space { bounds: widest_gap }, scratch: Space { bounds: scratch } }
+  if migration.is_resumable {
+    stretch = widest_free_in_both(migration)
+    if not widest_gap.has(stretch.start) { parking.stretch.bounds = stretch }
+  }
+
   parking.scratch.vacate(scratch)
   parking
 }
@@ -64,19 +89,30 @@ pub fn Parking.exists(self) -> Bool { @gap.bounds.size() > 0 or @scratch.bounds.
 // Notes that these addresses have become free.
 pub fn Parking.vacate(edit self, freed: Span) {
   @gap.vacate(freed)
+  @stretch.vacate(freed)
   @scratch.vacate(freed)
 }
 
 // Returns room for `size` bytes, or for as many as there can be. It spares scratch if it can.
 pub fn Parking.room_for(edit self, size: Int) -> Span {
-  (in_gap, in_scratch) = (@gap.widest(), @scratch.widest())
-  free = if in_gap.size() >= min(size, in_scratch.size()) { in_gap } else { in_scratch }
+  var free = @gap.widest()
+  for other in [@stretch.widest(), @scratch.widest()] {
+    if free.size() < min(size, other.size()) { free = other }
+  }
+
   Span { start: free.start, end: free.start + min(size, free.size()) }
 }
 
 // Takes the room that `room_for` has just returned.
 pub fn Parking.occupy(edit self, room: Span) {
-  edit space = if room.start < @scratch.bounds.start { @gap } else { @scratch }
+  edit space = if @gap.bounds.has(room.start) {
+    @gap
+  } else if @stretch.bounds.has(room.start) {
+    @stretch
+  } else {
+    @scratch
+  }
+
   free = space.free.remove(room.start) else panic("room starts where a free stretch does")
   space.vacate(Span { start: room.end, end: free.end })
 }

@@ -138,13 +138,16 @@ test "a large block that has to slide a few bytes isn't moved a few bytes at a t
 
 expect plan(drawn("ab", "ba")) fails Impossible {}
 
-// A park goes in a widest gap, unless it's more than the room that's free there.
+// A park goes in a widest gap, unless it's more than the room that's free there. A resumable
+// program may also use what's free in both layouts.
 fn expect_to_park_in_the_best_place(migration: Migration, earlier: [Step], park: Step) {
   sizes = model.gap_sizes(migration)
   widest = sizes.max() else 0
   starts = List.filled_by(sizes.size, at => Int(at)).filter(at => sizes[at] == widest)
   if park.to < migration.region_size {
     expect starts.any(start => start <= park.to and park.to + park.size <= start + widest)
+      or (migration.is_resumable
+        and model.free_in_both(migration)[park.to..park.to + park.size].all(free => free))
   } else {
     is_free = model.free_bytes(migration, earlier)
     expect starts.any(start => model.longest_run(is_free[start..start + widest]) < park.size)
@@ -288,6 +291,19 @@ test "random blocks with no cycle are parked only if that saves steps" (seed: In
     migration = random_migration(seed *% 10 +% round, resumable: true)
     if has_an_order(migration) { expect_little_wear(migration) }
   }
+}
+
+test "1 MB slides by 4 bytes through 4 KB that's free in both layouts in 512 steps" {
+  low = layout.parse("region 1052676\nlog 0 1048576")
+  high = layout.parse("region 1052676\nlog 4 1048576")
+  expect outline(Migration(low, high, 0, is_resumable: true)).size == 512
+  expect outline(Migration(high, low, 0, is_resumable: true)).size == 512
+}
+
+test "the stretch that's free in both layouts is used while the widest gap is still full" {
+  // The gap is where b starts, and b has to wait for a.
+  expect outline(drawn("bbbbc...aaa.d...", "....cbbbbaaad...", resumable: true))
+    == ["park 8 13 3 forward", "move 0 5 4 forward", "unpark 13 9 3 forward"]
 }
 
 test "1 MB slides by 4 bytes through 4 KB of scratch in 512 steps" {

@@ -6,6 +6,8 @@ pub data Span { start: Int, end: Int }
 
 pub fn Span.size(self) -> Int { @end - @start }
 
+pub fn Span.has(self, at: Int) -> Bool { @start <= at < @end }
+
 pub spec fn is_in_any(spans: [Span], at: Int) -> Bool {
   any span in spans { span.start <= at < span.end }
 }
