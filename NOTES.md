@@ -31,6 +31,8 @@ None.
   Parking less would cost fewer bytes, but could take a step for every byte.
 - Bytes are parked in what's free of the new layout's widest gap, unless scratch would hold more of
   them. With `--resumable`, the widest stretch that's free in both layouts comes between those two.
+- With `--resumable`, up to half of the room is kept from cycles if a block would slide faster
+  through it. So a cycle can take more steps, or use scratch while part of the region is free.
 - The same layouts, allowance and choice of `--resumable` always give the same program.
 - A COUNT that's badly written, or has no `--resumable`, exits with 2 even if the move is
   impossible. One that's only too large exits with 1 then, since there's no number of steps.

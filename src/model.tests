@@ -95,6 +95,18 @@ pub fn free_in_both(migration: Migration) -> List<Bool> {
   })
 }
 
+// Returns the allowance or the widest stretch that's free in both layouts, whichever is larger.
+pub fn room(migration: Migration) -> Int {
+  taken = migration.moves.flat_map(move => [(move.from, move.size), (move.to, move.size)])
+  var widest: Int = migration.scratch_size
+  for start in taken.map(block => block.0 + block.1) + [0] {
+    later = taken.filter(block => block.0 + block.1 > start)
+    widest = max(widest, (later.map(block => block.0).min() else migration.region_size) - start)
+  }
+
+  widest
+}
+
 // Returns, for each address, whether it holds no needed byte after the steps.
 pub fn free_bytes(migration: Migration, steps: [Step]) -> List<Bool> {
   var is_free = List.filled(migration.region_size + migration.scratch_size, true)

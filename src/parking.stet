@@ -1,7 +1,7 @@
 // Where bytes can be parked: in scratch, and in the new layout's widest gap as its old bytes leave.
 // A resumable program can also use the widest stretch that's free in both layouts. No block has its
 // target in any of them, so parked bytes are never in the way and never move twice.
-import ./migration { Migration, is_target }
+import ./migration { Migration, Move, is_target }
 import ./spans { Span, SpanSet, gaps, is_in_any, source_of, target_of }
 
 const nowhere = Span { start: 0, end: 0 }
@@ -33,6 +33,24 @@ pub type Parking {
   gap: Space,
   stretch: Space = Space { bounds: nowhere },  // It's nowhere if the gap includes it.
   scratch: Space,
+  // A cycle's bytes can stay parked for a long time. If they took all of the room, a piece that had
+  // to slide meanwhile would go a few bytes at a time. So this part is kept from them.
+  reserve: Span = nowhere,
+  is_reserve_held: Bool = false,  // If so, it counts as occupied.
+}
+
+// Returns up to half of the room, or none of it if no block would slide faster through that much.
+// Its size is a multiple of a block's distance, so that what's left is as aligned as the blocks
+// are.
+fn reserve_in(room: Span, moves: [Move]) -> Span {
+  distances = moves.filter_map(move => {
+    distance = (move.to - move.from).abs()
+    if 0 < 2 * distance < move.size { distance } else { none }
+  })
+
+  shortest = distances.min() else return nowhere
+  size = room.size() / 2 / shortest * shortest
+  if size > 2 * shortest { Span { start: room.end - size, end: room.end } } else { nowhere }
 }
 
 fn widest_free_in_both(migration: Migration) -> Span {
@@ -77,6 +95,8 @@ pub fn Parking.new(migration: Migration) -> Parking {
   if migration.is_resumable {
     stretch = widest_free_in_both(migration)
     if not widest_gap.has(stretch.start) { parking.stretch.bounds = stretch }
+    room = if stretch.size() >= scratch.size() { stretch } else { scratch }
+    parking.reserve = reserve_in(room, migration.moves)
   }
 
   parking.scratch.vacate(scratch)
@@ -94,7 +114,7 @@ pub fn Parking.vacate(edit self, freed: Span) {
 }
 
 // Returns room for `size` bytes, or for as many as there can be. It spares scratch if it can.
-pub fn Parking.room_for(edit self, size: Int) -> Span {
+fn Parking.best_room(edit self, size: Int) -> Span {
   var free = @gap.widest()
   for other in [@stretch.widest(), @scratch.widest()] {
     if free.size() < min(size, other.size()) { free = other }
@@ -103,7 +123,27 @@ pub fn Parking.room_for(edit self, size: Int) -> Span {
   Span { start: free.start, end: free.start + min(size, free.size()) }
 }
 
-// Takes the room that `room_for` has just returned.
+// Returns the best room outside the reserve.
+pub fn Parking.room_for(edit self, size: Int) -> Span {
+  if not @is_reserve_held and @reserve.size() > 0 {
+    @occupy(@reserve)
+    @is_reserve_held = true
+  }
+
+  @best_room(size)
+}
+
+// Returns the best room of all. It has to be vacated before any more is asked for.
+pub fn Parking.room_to_slide(edit self, size: Int) -> Span {
+  if @is_reserve_held {
+    @vacate(@reserve)
+    @is_reserve_held = false
+  }
+
+  @best_room(size)
+}
+
+// Takes some room that's free.
 pub fn Parking.occupy(edit self, room: Span) {
   edit space = if @gap.bounds.has(room.start) {
     @gap
@@ -113,6 +153,8 @@ pub fn Parking.occupy(edit self, room: Span) {
     @scratch
   }
 
-  free = space.free.remove(room.start) else panic("room starts where a free stretch does")
+  free = space.free.last_before(room.start + 1) else panic("room is part of a free stretch")
+  _ = space.free.remove(free.start)
+  space.vacate(Span { start: free.start, end: room.start })
   space.vacate(Span { start: room.end, end: free.end })
 }

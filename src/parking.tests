@@ -33,3 +33,18 @@ test "gives as much free room as it can, and spares scratch" (actions: List<Acti
     }
   }
 }
+
+test "half of the room is kept for a block that slides, which can have all that's free" {
+  var parking = Parking(drawn("aaaaa.", ".aaaaa", scratch: 11, resumable: true))
+  expect parking.room_for(99) == Span { start: 6, end: 12 }
+  expect parking.room_to_slide(99) == Span { start: 6, end: 17 }
+  parking.occupy(parking.room_for(99))
+  expect parking.room_for(99).size() == 0
+  expect parking.room_to_slide(99) == Span { start: 12, end: 17 }
+}
+
+test "nothing is kept if no block would slide faster through it" {
+  (before, after) = each(("aabb", "bbaa"), ("aa.", ".aa"), ("aaaaa..", "..aaaaa"))
+  var parking = Parking(drawn(before, after, scratch: 11, resumable: true))
+  expect parking.room_for(99).size() == 11
+}

@@ -187,7 +187,7 @@ fn Planner.widen(edit self, migration: Migration, piece: Piece, hole: Span) -> B
 // than twice that. It carries a multiple of it, or all that's left, so that every park saves a
 // step.
 fn Planner.slide(edit self, migration: Migration, piece: Piece, front: Span) {
-  var room = @parking.room_for(piece.target.size())
+  var room = @parking.room_to_slide(piece.target.size())
   if room.size() < piece.target.size() { room.end -= room.size() % front.size() }
   if room.size() <= 2 * front.size() {
     @fill(piece, front, front)

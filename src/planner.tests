@@ -2,7 +2,10 @@ import random
 import ./layout
 import ./model
 import ./program
-import ./samples { awkward_migration, drawn, ordinary_migration, random_migration }
+import ./samples {
+  awkward_migration, drawn, ordinary_migration, random_migration, sliding_migration,
+  with_room_of_either_kind,
+}
 import ./verifier
 
 // Plans a migration, verifies the program, and returns a short line for each step.
@@ -139,7 +142,7 @@ test "a large block that has to slide a few bytes isn't moved a few bytes at a t
 expect plan(drawn("ab", "ba")) fails Impossible {}
 
 // A park goes in a widest gap, unless it's more than the room that's free there. A resumable
-// program may also use what's free in both layouts.
+// program may also use what's free in both layouts, and keep the top half of that for slides.
 fn expect_to_park_in_the_best_place(migration: Migration, earlier: [Step], park: Step) {
   sizes = model.gap_sizes(migration)
   widest = sizes.max() else 0
@@ -149,7 +152,16 @@ fn expect_to_park_in_the_best_place(migration: Migration, earlier: [Step], park:
       or (migration.is_resumable
         and model.free_in_both(migration)[park.to..park.to + park.size].all(free => free))
   } else {
-    is_free = model.free_bytes(migration, earlier)
+    var is_free = model.free_bytes(migration, earlier)
+    move = migration.moves[park.block]
+    if migration.is_resumable and not (move.from <= park.from < move.from + move.size) {
+      in_both = model.free_in_both(migration)
+      size = model.longest_run(in_both)
+      end = List.filled_by(in_both.size + 1, at => model.longest_run(in_both[..at])).find(size)
+        else 0
+      if size >= migration.scratch_size { is_free[end - size / 2..end].fill(false) }
+    }
+
     expect starts.any(start => model.longest_run(is_free[start..start + widest]) < park.size)
   }
 }
@@ -211,6 +223,10 @@ test "random migrations keep every rule" (seed: Int) {
   }
 }
 
+test "a cycle uses scratch while half of a free stretch is kept for slides" {
+  expect_a_good_plan(random_migration(each(40280, 63785), resumable: true))
+}
+
 fn bytes_that_move(migration: Migration) -> Int {
   migration.moves.sum(move => if move.from == move.to { 0 } else { move.size })
 }
@@ -233,6 +249,39 @@ test "ordinary layouts take few steps, and cost within 10% of the bytes that mov
     cost = short_plan(migration).sum(step => step.size)
     expect cost * 10 <= bytes_that_move(migration) * 11
   }
+}
+
+// Expects at most 20 × (blocks that move + bytes that move ÷ room) steps.
+fn expect_a_short_resumable_plan(migration: Migration) {
+  blocks = migration.moves.count(move => move.from != move.to)
+  steps = plan(migration)
+  expect steps.size <= 20 * blocks + 20 * bytes_that_move(migration) / model.room(migration)
+  _ = verifier.verify(migration, steps)
+}
+
+test "a resumable program is short, with room of either kind" (seed: Int) {
+  expect_a_short_resumable_plan(with_room_of_either_kind(awkward_migration(seed), seed))
+  expect_a_short_resumable_plan(with_room_of_either_kind(sliding_migration(seed), seed))
+}
+
+test "a resumable program keeps blocks aligned, whatever room it holds back" {
+  (before, after) = (magnified("aaaaabbbbbbbbbcccccc"), magnified("ccccccbbbbbbbbbaaaaa"))
+  steps = plan(drawn(before, after, 8 * each(1..12), resumable: true))
+  expect steps.all(step => step.from % 8 == 0 and step.to % 8 == 0 and step.size % 8 == 0)
+}
+
+test "ordinary layouts have short resumable programs" {
+  for seed in 0..40 {
+    expect_a_short_resumable_plan(with_room_of_either_kind(ordinary_migration(seed), seed))
+  }
+}
+
+test "a large block can slide while a cycle's bytes are parked" {
+  before = layout.parse("region 1056772\na 0 4096\nb 4096 1048576\nc 1052672 4100")
+  after = layout.parse("region 1056772\nc 0 4100\nb 4100 1048576\na 1052676 4096")
+  expect_a_short_resumable_plan(
+    Migration(before, after, each(256, 4096, 4100, 4104), is_resumable: true)
+  )
 }
 
 // Says whether the blocks could be moved whole, each after all that obstruct it.

@@ -111,3 +111,48 @@ pub fn awkward_migration(seed: Int) -> Migration {
 
   Migration(before, packed(edit rng, sizes, order, free), scratch)
 }
+
+// Returns up to 20 blocks, where large ones shift a little because the small ones between them
+// are shuffled. So the large ones have to slide while a cycle is open.
+pub fn sliding_migration(seed: Int) -> Migration {
+  var rng = random.new(seed)
+  count = rng.between(3, 20)
+  scratch = 255 + of_any_length(edit rng, 1 << 16)
+  small = of_any_length(edit rng, 8 * scratch)
+  jitter = of_any_length(edit rng, scratch)
+  is_large = List.filled_by(count, _ => rng.chance(0.3))
+  sizes = is_large.map(large => if large {
+    rng.between(1, 100 * scratch)
+  } else {
+    small + rng.below(jitter)
+  })
+
+  free = rng.below(2) * of_any_length(edit rng, 4 * scratch)
+  var order = List.filled_by(count, i => Int(i))
+  before = packed(edit rng, sizes, order, free)
+  for _ in 0..2 * count {
+    (i, j) = (rng.below(count), rng.below(count))
+    if not is_large[i] and not is_large[j] { order.swap(i, j) }
+  }
+
+  Migration(before, packed(edit rng, sizes, order, free), scratch)
+}
+
+// Returns the same moves for a resumable program. Half of the time the allowance becomes a stretch
+// that's free in both layouts, at one end of the region, and little or no scratch is left.
+pub fn with_room_of_either_kind(migration: Migration, seed: Int) -> Migration {
+  var rng = random.new(~seed), scratch = migration.scratch_size, stretch = 0
+  if rng.chance(0.5) {
+    stretch = scratch
+    scratch = rng.below(2) * of_any_length(edit rng, stretch)
+  }
+
+  shift = rng.below(2) * stretch
+  var before = "region {migration.region_size + stretch}\n", after = copy before
+  for move in migration.moves {
+    before.add("{move.name} {move.from + shift} {move.size}\n")
+    after.add("{move.name} {move.to + shift} {move.size}\n")
+  }
+
+  Migration(layout.parse(before), layout.parse(after), scratch, is_resumable: true)
+}
