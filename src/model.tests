@@ -1,5 +1,6 @@
 // The spec's rules, checked in the slow and obvious way: every byte has a label, and each step is
 // copied a byte at a time. This calls nothing of the planner's or the verifier's.
+import random
 import ./migration { Migration }
 import ./program { Step }
 
@@ -67,6 +68,27 @@ pub fn broken_rule(migration: Migration, steps: [Step]) -> Str? {
   }
 
   none
+}
+
+// Returns the labels in the memory of a recorder that has counted `count` steps, and has lost power
+// at random along the way. Each cut leaves some garbage in its step's destination.
+pub fn memory_after_cuts(migration: Migration, steps: [Step], count: Int, seed: Int) -> List<Int> {
+  var memory = List.filled_by(migration.region_size + migration.scratch_size, at => Int(at))
+  var rng = random.new(seed), counted = 0
+  while counted < count {
+    step = steps[counted]
+    for i in 0..step.size { memory[step.to + i] = memory[step.from + i] }
+    if rng.chance(0.5) {
+      counted += 1
+    } else {
+      for i in 0..step.size {
+        if rng.chance(0.5) { memory[step.to + i] = -1 }
+      }
+    }
+  }
+
+  if steps.get(count) is some(step) { memory[step.to..step.to + step.size].fill(-1) }
+  memory
 }
 
 // With no spare byte, the first copy that changes anything destroys the only copy of a byte.

@@ -3,7 +3,7 @@
 // That can only stop being true of a block when a step takes bytes from its target. So only those
 // blocks are looked at again, and a park doesn't cost more when there are more blocks.
 import ./memory { Memory }
-import ./migration { Migration, Move }
+import ./migration { Migration, Move, targets_lie_in_order }
 import ./program { Step }
 
 pub type Obstacles {
@@ -48,6 +48,23 @@ pub spec fn keeps_other_labels(step: Step, before: Memory, after: Memory) -> Boo
   }
 }
 
+// Returns the range of the moves whose targets the step reads from.
+fn targets_read_by(step: Step, moves: [Move]) -> (Int, Int) {
+  proved require targets_lie_in_order(moves)
+  claim every index, move in moves {
+    result.0 <= index < result.1
+      or move.to + move.size <= step.from
+      or step.from + step.size <= move.to
+  }
+
+  first = moves.partition_point(move => move.to + move.size <= step.from)
+  read_end = step.from + step.size
+  end = moves.partition_point(move => move.to < read_end)
+  prove end == moves.size or read_end <= moves[end].to
+  prove every index in end..moves.size { moves[end].to <= moves[index].to }
+  (first, end)
+}
+
 // Notes the targets that a step has taken bytes from.
 pub fn Obstacles.record(
   edit self,
@@ -60,10 +77,8 @@ pub fn Obstacles.record(
   proved require @are_those_of(migration, before)
   claim @are_those_of(migration, after)
 
-  moves = migration.moves
-  first = moves.partition_point(move => move.to + move.size <= step.from)
-  count = moves[first..].partition_point(move => move.to < step.from + step.size)
-  for index in first..first + count {
+  (first, end) = targets_read_by(step, migration.moves)
+  for index in first..end {
     invariant every i: Int {
       if (old @unchecked).has(i) or first <= i < index { @unchecked.has(i) }
     }

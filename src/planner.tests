@@ -223,6 +223,15 @@ test "random migrations keep every rule" (seed: Int) {
   }
 }
 
+test "however the power is cut, a resumable program ends with every block intact" (seed: Int) {
+  migration = random_migration(seed, resumable: true)
+  steps = plan(migration) catch _ { return }
+  memory = model.memory_after_cuts(migration, steps, steps.size, seed)
+  for move in migration.moves {
+    expect memory[move.to..move.to + move.size] == List.filled_by(move.size, i => move.from + i)
+  }
+}
+
 test "a cycle uses scratch while half of a free stretch is kept for slides" {
   expect_a_good_plan(random_migration(each(40280, 63785), resumable: true))
 }

@@ -5,6 +5,7 @@ part verifier_lemmas
 import ./memory { Memory, Run }
 import ./migration { Migration, Move, is_source }
 import ./obstacles { Obstacles, cannot_move, keeps_other_labels }
+import ./power_cuts { intact_survives_cuts, survives_cuts }
 import ./program { Step, is_held, origin, was_always_held }
 import ./rules
 
@@ -30,6 +31,9 @@ pub type Verified { pub readonly migration: Migration, pub readonly steps: List<
   claim rules.parks_no_byte_twice(@steps)
   claim if @migration.is_resumable {
     every step in @steps { rules.can_be_repeated(step) }
+  }
+  claim if @migration.is_resumable {
+    every move in @migration.moves { survives_cuts(move, @steps) }
   }
 
 fn is_in_bounds(migration: Migration, start: Int, size: Int) -> Bool {
@@ -230,6 +234,12 @@ pub fn verify(take migration: Migration, take steps: List<Step>) -> Verified {
   check_targets(edit memory, moves)
   prove every move in moves { rules.is_never_lost(move, migration, steps) } by {
     intact_was_never_lost(move, migration, steps)
+  }
+
+  prove every move in moves {
+    if migration.is_resumable { survives_cuts(move, steps) }
+  } by {
+    if migration.is_resumable { intact_survives_cuts(move, steps) }
   }
 
   Verified { migration, steps }
