@@ -68,6 +68,24 @@ pub fn Memory.is_free(self, start: Int, end: Int) -> Bool {
   run.end <= start
 }
 
+// Says whether all of these bytes have this run's labels.
+pub fn Memory.holds(self, wanted: Run) -> Bool {
+  claim if result {
+    every at in wanted.start..wanted.end { @has(at, wanted.shift) }
+  }
+
+  var below = wanted.end
+  while wanted.start < below {
+    run = @last_run_before(below) else return false
+    if run.end < below or run.shift != wanted.shift { return false }
+    below = run.start
+  }
+
+  true
+}
+
+pub fn Memory.all_runs(self) -> List<Run> { @runs.values() }
+
 // Labels the run's bytes. Returns false, and changes nothing, unless they were all free.
 pub fn Memory.place(edit self, run: Run) -> Bool {
   require run.start < run.end

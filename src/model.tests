@@ -91,6 +91,20 @@ pub fn memory_after_cuts(migration: Migration, steps: [Step], count: Int, seed: 
   memory
 }
 
+// Returns, for each address where a byte started, where the steps last copied that byte to.
+pub fn last_addresses(migration: Migration, steps: [Step]) -> List<Int> {
+  var memory = List.filled_by(migration.region_size + migration.scratch_size, at => Int(at))
+  var addresses = copy memory
+  for step in steps {
+    for i in 0..step.size {
+      memory[step.to + i] = memory[step.from + i]
+      addresses[memory[step.to + i]] = step.to + i
+    }
+  }
+
+  addresses
+}
+
 // With no spare byte, the first copy that changes anything destroys the only copy of a byte.
 pub fn is_impossible(migration: Migration) -> Bool {
   migration.moves.sum(move => move.size) == migration.region_size + migration.scratch_size

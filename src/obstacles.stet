@@ -2,7 +2,7 @@
 //
 // That can only stop being true of a block when a step takes bytes from its target. So only those
 // blocks are looked at again, and a park doesn't cost more when there are more blocks.
-import ./memory { Memory }
+import ./memory { Memory, Run }
 import ./migration { Migration, Move, targets_lie_in_order }
 import ./program { Step }
 
@@ -126,18 +126,7 @@ fn Obstacles.has_one_for(
 }
 
 fn has_arrived(move: Move, memory: Memory) -> Bool {
-  claim if result {
-    every at in move.to..move.to + move.size { memory.has(at, move.to - move.from) }
-  }
-
-  var below = move.to + move.size
-  while move.to < below {
-    run = memory.last_run_before(below) else return false
-    if run.end < below or run.shift != move.to - move.from { return false }
-    below = run.start
-  }
-
-  true
+  memory.holds(Run { start: move.to, end: move.to + move.size, shift: move.to - move.from })
 }
 
 // Says whether no block could move whole.

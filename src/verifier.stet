@@ -36,7 +36,7 @@ pub type Verified { pub readonly migration: Migration, pub readonly steps: List<
     every move in @migration.moves { survives_cuts(move, @steps) }
   }
 
-fn is_in_bounds(migration: Migration, start: Int, size: Int) -> Bool {
+pub fn is_in_bounds(migration: Migration, start: Int, size: Int) -> Bool {
   region_end = migration.region_size
   end = if start < region_end { region_end } else { region_end + migration.scratch_size }
   start >= 0 and 0 < size <= end - start
@@ -243,4 +243,23 @@ pub fn verify(take migration: Migration, take steps: List<Step>) -> Verified {
   }
 
   Verified { migration, steps }
+}
+
+// Returns the labeled memory that the first `count` steps leave.
+pub fn Verified.memory_after(self, count: Size) -> Memory {
+  require count <= @steps.size
+  claim every at: Int, shift: Int {
+    if result.has(at, shift) { origin(@steps[..count], at) == at - shift }
+  }
+
+  var memory = starting_memory(@migration.moves)
+  var runs = List<Run>()
+  for done in 0..count {
+    invariant is_labeled_truly(memory, @steps[..done])
+
+    apply(edit memory, @steps[done], edit runs) catch _ { panic("these steps have run before") }
+    prove @steps[..done + 1] == @steps[..done] + [@steps[done]]
+  }
+
+  memory
 }
