@@ -95,6 +95,14 @@ fn is_padded(word: Str) -> Bool {
   word.size > 1 and word.starts_with("0") and word.bytes.all(byte => byte.is_digit())
 }
 
+// Says whether this is written as a number is, however large it may be.
+pub fn is_numeral(word: Str) -> Bool {
+  (digits, radix) = if word.strip_prefix("0x") is some(hex) { (hex, 16) } else { (word, 10) }
+  digits.size > 0
+    and not is_padded(word)
+    and digits.bytes.all(byte => byte.to_digit(radix) is not none)
+}
+
 // Reads a count of bytes, in decimal or in hex after 0x.
 pub fn parse_size(word: Str) -> Size {
   claim if succeeds { spells(word, result) }

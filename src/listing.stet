@@ -1,4 +1,6 @@
-// Writes a verified program as text: a line for each step, and the rest as comments.
+// Writes a verified program as text: a line for each step, and the rest as comments. It also writes
+// the places of a program's blocks partway through it.
+import ./locator { Located }
 import ./migration { Migration }
 import ./program { Step, bytes_copied }
 import ./verifier { Verified }
@@ -80,6 +82,13 @@ fn add_summary(edit out: Text, migration: Migration, steps: [Step]) {
   out.add("# verified on labeled memory\n")
 }
 
+fn emit_if_long<E>(edit out: Text, emit: fn([u8]) fails E) {
+  if out.size >= 1 << 16 {
+    emit(out)
+    out.clear()
+  }
+}
+
 // Passes the listing to `emit` a part at a time, since it can be far larger than the program.
 pub fn write<E>(verified: Verified, emit: fn([u8]) fails E) {
   migration = verified.migration
@@ -88,12 +97,25 @@ pub fn write<E>(verified: Verified, emit: fn([u8]) fails E) {
   add_header(edit out, migration)
   for step in verified.steps {
     add_step(edit out, migration, step, digits)
-    if out.size >= 1 << 16 {
-      emit(out)
-      out.clear()
-    }
+    emit_if_long(edit out, emit)
   }
 
   add_summary(edit out, migration, verified.steps)
+  emit(out)
+}
+
+pub fn write_places<E>(located: Located, emit: fn([u8]) fails E) {
+  migration = located.verified.migration
+  var out = "# steps finished: {located.count} of {located.verified.steps.size}\n"
+  for index, move in migration.moves {
+    for place in located.places[index] {
+      out.add("{move.name} {place.offset} {place.size} ")
+      add_address(edit out, place.address, migration.region_size)
+      out.push('\n')
+      emit_if_long(edit out, emit)
+    }
+  }
+
+  out.add("# verified on labeled memory\n")
   emit(out)
 }

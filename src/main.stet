@@ -1,9 +1,10 @@
-// relayout OLD NEW [--scratch BYTES] [--resumable]
+// relayout OLD NEW [--scratch BYTES] [--resumable [--locate COUNT]]
 import cli
 import io
 import system
 import ./layout { Layout }
 import ./listing
+import ./locator { Located }
 import ./migration { Migration }
 import ./planner
 import ./rules
@@ -15,10 +16,11 @@ data Options {
   after: cli.File,
   scratch: Text = "0",  // how many bytes outside the region may be used
   resumable: Bool,      // plan steps that can be repeated after a power cut
+  locate: Text?,        // with --resumable, print where every byte is after this many steps
 }
 
 Options is cli.Cli {
-  before as "OLD", after as "NEW", scratch as "-s --scratch BYTES"
+  before as "OLD", after as "NEW", scratch as "-s --scratch BYTES", locate as "--locate COUNT"
 }
 
 type Failure = impossible | bad_input(Text) | write_failed(Text)
@@ -66,6 +68,36 @@ fn verified_plan(take migration: Migration) -> Verified {
   verifier.verify(migration, steps) catch flaw { panic("the planner has a bug: {flaw.message}") }
 }
 
+// Returns none for a count that's beyond 2^56, and so is too large for any program.
+fn read_count(word: Str) -> Size? {
+  claim if succeeds and result is some(count) { layout.spells(word, count) }
+
+  layout.parse_size(word) catch problem {
+    if layout.is_numeral(word) { return none }
+    fail Failure.bad_input("--locate: {problem.message()}")
+  }
+}
+
+fn locate(options: Options, word: Str) -> Located {
+  claim if succeeds {
+    layout.spells(word, result.count) and any read_migration(given) returned asked {
+      identical(given, options) and identical(result.verified.migration, asked)
+    }
+  }
+
+  claim if fails :impossible {
+    any read_migration(_) returned asked { rules.is_stuck(asked) }
+  }
+
+  if not options.resumable { fail Failure.bad_input("--locate needs --resumable") }
+  wanted = read_count(word)
+  verified = verified_plan(read_migration(options))
+  total = verified.steps.size
+  if wanted is some(count) and count <= total { return locator.locate(verified, count) }
+  noun = if total == 1 { "step" } else { "steps" }
+  fail Failure.bad_input("--locate: `{word}` is too large, since the program has {total} {noun}")
+}
+
 fn run(options: Options) {
   // It writes one listing, of a verified program for the layouts that were asked for.
   claim before listing.write(verified, _) {
@@ -74,14 +106,33 @@ fn run(options: Options) {
     }
   }
 
-  claim listing.write.calls.size <= 1
-  claim if succeeds { listing.write returned _ }
+  // With --locate it writes the places in such a program instead, after the count that was given.
+  claim before listing.write_places(located, _) {
+    options.locate is some(word)
+      and layout.spells(word, located.count)
+      and any read_migration(given) returned asked {
+        identical(given, options) and identical(located.verified.migration, asked)
+      }
+  }
+
+  claim listing.write.calls.size + listing.write_places.calls.size <= 1
+  claim if succeeds {
+    if options.locate is none { listing.write returned _ } else { listing.write_places returned _ }
+  }
+
   claim if fails :impossible {
     any read_migration(_) returned asked { rules.is_stuck(asked) }
   }
 
-  verified = verified_plan(read_migration(options))
-  io.with_stdout(emit => listing.write(verified, emit)) catch e {
+  {
+    if options.locate is some(word) {
+      located = locate(options, word)
+      io.with_stdout(emit => listing.write_places(located, emit))
+    } else {
+      verified = verified_plan(read_migration(options))
+      io.with_stdout(emit => listing.write(verified, emit))
+    }
+  } catch io.Error(e) {
     fail Failure.write_failed("the output is incomplete: {e.text()}")
   }
 }

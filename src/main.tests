@@ -229,6 +229,59 @@ test "zeros are fine alone, after 0x, and in a name" with scenarios {
   })
 }
 
+fn places(lines: Str) -> CommandResult {
+  CommandResult { stdout: "# steps finished: {lines}\n# verified on labeled memory\n" }
+}
+
+test "--locate prints where every byte is after that many steps" with scenarios {
+  with_resumable_cases(() => {
+    expect run_command("log_old log_new --resumable --locate 0")
+      == places("0 of 3\nlog 0 12 region+0")
+    expect run_command("log_old log_new --resumable --locate 2")
+      == places("2 of 3\nlog 0 4 region+0\nlog 4 8 region+8")
+    expect run_command("log_old log_new --resumable --locate 3")
+      == places("3 of 3\nlog 0 12 region+4")
+    expect run_command("log_old log_old --resumable --locate 0")
+      == places("0 of 0\nlog 0 12 region+0")
+    expect run_command("log_old log_new --resumable --scratch 12 --locate 1")
+      == places("1 of 2\nlog 0 12 scratch+0")
+    expect run_command("three_old three_new --scratch 64 --resumable --locate 0x1") == places(
+      "1 of 3\nboot 0 4 region+0\ntrips 0 4 region+4\ntrips 4 4 region+12\ncfg 0 4 region+16"
+    )
+  })
+}
+
+test "a count that's too large is refused with the number of steps" with scenarios {
+  count = each("4", "0x100000000000000", "0xFFFFFFFFFFFFFFFF", "99999999999999999999999")
+  with_resumable_cases(() => {
+    expect run_command("log_old log_new --resumable --locate {count}")
+      == refusal(2, "--locate: `{count}` is too large, since the program has 3 steps")
+  })
+}
+
+test "--locate needs --resumable, and a count that's written like any number" with scenarios {
+  with_resumable_cases(() => {
+    expect run_command("log_old log_new --locate 1") == refusal(2, "--locate needs --resumable")
+    expect run_command("log_old log_new --resumable --locate 02")
+      == refusal_of_zeros("--locate", "02")
+    for count in ["-1", "+1", "two", "0x", "1.0"] {
+      expect run_command("log_old log_new --resumable --locate {count}")
+        == refusal(2, "--locate: `{count}` isn't a number from 0 to 2^56, in decimal or 0x hex")
+    }
+
+    missing = run_command("log_old log_new --resumable --locate")
+    expect missing.exit_code == 2 and missing.stdout == "" and missing.stderr.contains("--locate")
+  })
+}
+
+test "an impossible move has no places" with scenarios {
+  with_tool(() => {
+    expect run_command("old new --resumable --locate {each(0, 9)}")
+      == refusal(1, "the region is full, so this needs --scratch of 1 byte or more")
+    expect run_command("old new --resumable --locate 00") == refusal_of_zeros("--locate", "00")
+  })
+}
+
 test "a reader that goes away ends the tool with 141" with scenarios {
   with_tool(() => {
     process = start_command("old new -s 1")
