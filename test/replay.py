@@ -17,13 +17,13 @@ def offsets(parts):
     return placed, at
 
 
-def plan(old, new, scratch):
+def plan(old, new, scratch, *options):
     for path, parts in (("old", old), ("new", new)):
         placed, region = offsets(parts)
         with open(path, "w") as file:
             file.write(f"region {region}\n")
             file.writelines(f"{name} {at} {size}\n" for name, (at, size) in placed.items())
-    command = [os.environ["PROGRAM"], "old", "new", "--scratch", str(scratch)]
+    command = [os.environ["PROGRAM"], "old", "new", "--scratch", str(scratch), *options]
     return subprocess.run(command, check=True, stdout=subprocess.PIPE, text=True).stdout.splitlines()
 
 
@@ -51,6 +51,43 @@ def replay(old, new, scratch):
         assert memory["region"][to : to + size] == original[start : start + size], name
     assert f"# cost: {cost} bytes in {len(steps)} steps" in lines
     assert lines[-2].startswith(f"# scratch used: {scratch_used} byte")
+    return len(steps)
+
+
+def span(address, size):
+    space, start = address.split("+")
+    return space, slice(int(start), int(start) + int(size))
+
+
+def replay_with_cuts(old, new, scratch):
+    """Runs a resumable program on a recorder that keeps losing power, and once recovers the blocks
+    from its memory. Returns the count of steps."""
+    (sources, region), (targets, _) = offsets(old), offsets(new)
+    original = rng.randbytes(region)
+    wanted = {name: original[at : at + size] for name, (at, size) in sources.items()}
+    memory = {"region": bytearray(original), "scratch": bytearray(scratch)}
+    lines = plan(old, new, scratch, "--resumable")
+    assert lines[-2:] == ["# resumable after a power cut", "# verified on labeled memory"]
+    steps = [line.split()[1:5] for line in lines if not line.startswith("#")]
+    dumped_at = rng.randrange(len(steps))
+    for count, (source, target, size, direction) in enumerate(steps):
+        (from_space, read), (to_space, written) = span(source, size), span(target, size)
+        assert direction == "forward"
+        assert read.stop <= len(memory[from_space]) and written.stop <= len(memory[to_space])
+        memory[to_space][written] = rng.randbytes(int(size))
+        if count == dumped_at:
+            found = {name: bytearray() for name in targets}
+            places = plan(old, new, scratch, "--resumable", "--locate", str(count))
+            assert places[0] == f"# steps finished: {count} of {len(steps)}"
+            for name, offset, length, address in map(str.split, places[1:-1]):
+                space, place = span(address, length)
+                assert int(offset) == len(found[name])
+                found[name] += memory[space][place]
+            assert found == wanted
+        memory[to_space][written] = memory[from_space][read]
+
+    for name, (to, size) in targets.items():
+        assert memory["region"][to : to + size] == wanted[name], name
     return len(steps)
 
 
@@ -89,3 +126,26 @@ replay([a, b, (None, 1)], [b, a, (None, 1)], 0)
 # The largest region there can be.
 a, b = ("a", 4096), ("b", 2**56 - 4096)
 assert f"# cost: {2**56 + 4096} bytes in 3 steps" in plan([a, b], [b, a], 2**56)
+
+# Resumable programs. A lone 1 MB block slides by 4 bytes, with 4 KB of room of either kind.
+log, gap, stretch = ("log", 2**20), (None, 4), (None, 4096)
+assert replay_with_cuts([log, gap], [gap, log], 4096) <= 600
+assert replay_with_cuts([log, gap, stretch], [gap, log, stretch], 0) <= 600
+
+# Their limit on steps, with the most blocks and the least room that it's promised for.
+for scratch, stretch in ((256, []), (0, [(None, 256)])):
+    old = blocks(20, 500_000) + [(None, 3)]
+    new = rng.sample(old, len(old))
+    (sources, _), (targets, _) = offsets(old), offsets(new)
+    moving = [size for name, (at, size) in sources.items() if targets[name][0] != at]
+    limit = 20 * (len(moving) + sum(moving) / 256)
+    assert replay_with_cuts(stretch + old, stretch + new, scratch) <= limit
+
+# Very many blocks slide by one byte, and are parked if they're longer than two.
+old = blocks(100_000, 40)
+steps = replay_with_cuts(old + [(None, 1)], [(None, 1)] + old, 64)
+assert steps == sum(min(size, 2) for _, size in old)
+
+# The largest region there can be, where b slides by 4096 bytes through scratch.
+a, b = ("a", 4096), ("b", 2**56 - 4096)
+assert f"# cost: {2**57} bytes in 4 steps" in plan([a, b], [b, a], 2**56, "--resumable")

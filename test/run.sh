@@ -25,6 +25,9 @@ expect_exit 0 "$PROGRAM" old new --scratch 8
 expect_text out '# cost: 48 bytes in 6 steps'
 expect_text out '# scratch used: 8 bytes'
 
+expect_exit 0 "$PROGRAM" --resumable --locate 1 old new --scratch 8
+expect_text out 'trips 0 8 scratch+0'
+
 expect_exit 1 "$PROGRAM" old new
 expect_text err 'the region is full'
 
@@ -33,6 +36,8 @@ expect_text err 'no such file or folder'
 
 if [ -w /dev/full ]; then
   expect_exit 3 sh -c '"$PROGRAM" old new --scratch 8 > /dev/full'
+  expect_text err 'the output is incomplete'
+  expect_exit 3 sh -c '"$PROGRAM" old new --scratch 8 --resumable --locate 1 > /dev/full'
   expect_text err 'the output is incomplete'
 fi
 
