@@ -40,8 +40,7 @@ pub type Parking {
 }
 
 // Returns up to half of the room, or none of it if no block would slide faster through that much.
-// Its size is a multiple of a block's distance, so that what's left is as aligned as the blocks
-// are.
+// Its size is a multiple of a block's distance, so what's left is as aligned as the blocks are.
 fn reserve_in(room: Span, moves: [Move]) -> Span {
   distances = moves.filter_map(move => {
     distance = (move.to - move.from).abs()

@@ -184,20 +184,15 @@ fn Planner.widen(edit self, migration: Migration, piece: Piece, hole: Span) -> B
 
 // Moves the leading part of a piece that's in its own way, and whose front is free. A direct step
 // carries as many bytes as the piece's distance. Parking takes two steps, so it has to carry more
-// than twice that. It carries a multiple of it, or all that's left, so that every park saves a
-// step.
+// than twice that. It carries a multiple of that, or all that's left, so every park saves a step.
 fn Planner.slide(edit self, migration: Migration, piece: Piece, front: Span) {
   var room = @parking.room_to_slide(piece.target.size())
   if room.size() < piece.target.size() { room.end -= room.size() % front.size() }
   if room.size() <= 2 * front.size() {
     @fill(piece, front, front)
   } else {
-    @park(
-      migration,
-      piece,
-      if piece.distance > 0 { front.start - room.size() } else { front.end },
-      room,
-    )
+    from = if piece.distance > 0 { front.start - room.size() } else { front.end }
+    @park(migration, piece, from, room)
   }
 }
 

@@ -2,8 +2,7 @@
 //
 // The recorder always runs the first step that it hasn't counted, from its beginning. A *history*
 // says how each of those tries ended. A cut spoils all of the step's destination, which is the
-// worst that it can do, whether it comes partway through the copy or just before the count is
-// raised.
+// worst that it can do, whether it comes during the copy or just before the count is raised.
 import ./migration { Move }
 import ./program { Step, origin }
 import ./rules { can_be_repeated, ends_intact }
