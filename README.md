@@ -50,7 +50,8 @@ Each line that isn't a comment is a copy, `KIND FROM TO SIZE DIRECTION`. Run the
 `forward` copy starts with its lowest byte and a `backward` one with its highest. A `move` takes
 bytes straight to their target, a `park` puts them aside, and an `unpark` takes them on from there.
 A listing that doesn't end with the line `# verified on labeled memory` was cut short. A program
-has to run to its end. One that's interrupted can't be run again from the top.
+has to run to its end. One that's interrupted can't be run again from the top, and destroys data
+unless it was planned with `--resumable`.
 
 The cost is the bytes copied: once for each byte that has to move, and once more if it's parked. No
 byte is parked twice, and none is parked while a block that has to move has no other in its way. One
@@ -58,14 +59,14 @@ spare byte, in a gap or in scratch, is enough for any plan.
 
 | Exit code | Meaning |
 |-|-|
-| 0 | The program was verified and printed. |
+| 0 | The program was verified, and it or the places of `--locate` were printed. |
 | 1 | No program exists: blocks have to move, the region is full and there's no scratch. |
 | 2 | A layout or an option is wrong, or a file can't be read. |
 | 3 | The output couldn't be written. |
 
 ## How long a program is
 
-With up to 20 blocks and at least 256 bytes of scratch, a program has at most
+With up to 20 blocks and at least 256 bytes of scratch, a program that isn't resumable has at most
 
     10 × (blocks that move + bytes that move ÷ allowance)
 
@@ -87,6 +88,71 @@ Time and memory depend on the number of blocks and steps, and not on the region'
 a few microseconds and about 100 bytes, so shuffling 50 blocks in a full 1 GB region with 64 KB of
 scratch takes about a tenth of a second.
 
+## Surviving a power cut
+
+`--resumable` plans for a recorder that keeps a count of finished steps. The count starts at 0, and
+the recorder runs this at every start, before it uses any block:
+
+    while count < number of steps:
+        copy steps[count], from its beginning
+        wait until those bytes are stored for good
+        store count + 1
+
+No step's destination overlaps its source, so a step that was cut can be run again. Every step is
+`forward`, and the listing says `# resumable after a power cut` just above its last line. Never run
+a listing without that line this way. It assumes that:
+
+- **The count is somewhere that the program never writes:** outside the region and scratch, or in a
+  block that's in the same place in both layouts. Bytes that are free in both may be overwritten.
+- **A cut leaves the old count or the new one,** and the count is never stored before its step is.
+- **A cut harms only the unfinished step's destination,** where it may leave any garbage. That
+  isn't so if a write erases a whole page, and the destination covers only a part of it.
+- **Scratch keeps its contents.** If yours is RAM, give `--scratch 0`.
+- Nothing else writes to the region or to scratch until the last step is counted.
+
+A block that overlaps its target is now in its own way, though "obstructed by" names only others. It
+slides by its distance in each step, or is parked and unparked a part at a time. Parking wears the
+memory. So if no blocks obstruct each other in a cycle, a block takes at most its size ÷ its
+distance in steps, rounded up, and is parked only if that saves steps.
+
+*Room* is the allowance or the widest stretch that's free in both layouts, whichever is larger. With
+up to 20 blocks and room of 256 bytes or more, a resumable program has at most
+
+    20 × (blocks that move + bytes that move ÷ room)
+
+steps. **That's tested on drawn layouts too, and isn't proved or checked.** Of 70,000, the worst took
+about two fifths of the limit, and a search for bad ones reached a little over half.
+
+The twenty shuffled blocks in 1 MB, with 4 KB of room, typically take about 750 steps, and cost 1%
+more than the bytes that move. About one in a hundred takes over 1,600 steps, and as many cost over
+12% more. A lone 1 MB block that slides by 4 bytes takes 512 steps with that room, and costs 2 MB.
+With no room it takes 262,144, so **look at the number of steps** if you have little.
+
+### Getting the blocks back
+
+If a recorder never starts again, give its count to `--locate`, which prints where every byte is in
+place of the listing:
+
+    tmp/main examples/old.layout examples/new.layout --scratch 1024 --resumable --locate 6
+
+    # steps finished: 6 of 12
+    boot 0 256 region+0
+    config 0 256 scratch+256
+    faults 0 256 region+1792
+    faults 256 256 scratch+0
+    trips 0 1024 region+256
+    trips 1024 512 region+2048
+    gps 0 1408 region+2688
+    # verified on labeled memory
+
+Each piece is `NAME OFFSET-IN-BLOCK SIZE ADDRESS`. Read a block's pieces in order from a dump of the
+region and scratch, and it's whole, whatever the unfinished step did. The count is written like any
+other number, and runs from 0 to the number of steps.
+
+**`--locate` needs the layouts, the allowance and the version of relayout that made the program.**
+It plans the program again, and never sees the dump. With anything else it can print wrong places,
+and still call them verified. So keep all of those with each program that you ship.
+
 ## What's proved, and what isn't
 
 The planner's steps aren't proved. Instead, **every plan is checked on every run**, and if one ever
@@ -98,19 +164,31 @@ accepts, when it's run a byte at a time in its stated directions,
 - never writes to a block that's already in place,
 - stays inside the region and the scratch allowance,
 - parks only when no direct move can proceed, which is when each block either has wholly arrived or
-  has the only copy of another block's byte on its target,
+  has the only copy of another block's byte on its target (or in a resumable program, of one of its
+  own that hasn't arrived),
 - parks no byte twice, and
 - takes every byte of a `move` or an `unpark` to its target, in the block that the step names.
 
-src/rules.stet says each of those exactly. These are proved too:
+With `--resumable`, any program that it accepts also
+
+- has only `forward` steps, none of which writes to its own source, and
+- leaves every block intact at its target, however often and wherever the power is cut.
+
+**The places of `--locate` are checked on every run too, and that check is proved.** They give each
+byte of each block once, and hold it at that count, whatever cuts came before and whatever the
+unfinished step did to its destination.
+
+src/rules.stet, src/power_cuts.stet and src/locator.stet say each of those exactly. These are proved
+too:
 
 - **The blocks are the ones in your files.** A layout that's accepted has the region size and just
   the blocks that its text lists. They fit, don't overlap and have different names. Two layouts are
   paired just when they have the same region size and the same names with the same sizes, and each
   block then moves from its own offset in OLD to its own in NEW. The program that's handed to the
-  printer was verified for those blocks, and for the allowance that was given.
+  printer was verified for those blocks, for the allowance that was given, and as resumable if that
+  was asked for. The places that are handed to it are that program's, at the count that was given.
 - **No program comes from a decimal number that's padded with zeros,** whether it's a region size,
-  an offset, a size or the allowance.
+  an offset, a size or the allowance. Nor do any places come from such a count.
 - **"No program exists" is true.** The planner says so just when a block has to move, the region is
   full and there's no scratch. No program of copies inside the region could do it then.
 - **A block's obstructions** are just the other blocks that start out on its target.
@@ -120,8 +198,8 @@ src/rules.stet says each of those exactly. These are proved too:
 
 The proofs begin at the parsed command line and the text that was read, and stop before anything is
 turned back into text. They assume that the program is run to its end, and that nothing else writes
-to the region or to scratch meanwhile. They don't rule out a panic, or running out of memory. So
-these are only tested:
+to the region or to scratch meanwhile. For power cuts, they assume the recorder that's described
+above. They don't rule out a panic, or running out of memory. So these are only tested:
 
 - that a valid layout is accepted, and what a refusal says,
 - that a line break other than LF or CR LF can't hide a block inside a comment,
@@ -129,8 +207,13 @@ these are only tested:
 - how much it parks and how many steps it takes, that it uses that gap unless scratch would hold
   more, that a block takes one copy if there's no cycle, and that aligned blocks move in aligned
   steps,
+- for a resumable program, a block's steps and parks if there's no cycle, and its use of the stretch
+  that's free in both layouts,
+- that `--locate` finds places that pass the check, that each is where its bytes were last copied
+  to, and that pieces which follow on are joined,
 - that the printed text says what was verified, and that its cost and parked bytes add up, and
 - the command line and the exit codes.
 
 The tests compare with a byte-by-byte model, on every arrangement of a few small blocks and on
-random ones. They read the listings back, and test/replay.py runs large ones on real bytes.
+random ones. They read the listings back, and test/replay.py runs large ones on real bytes, with
+cuts if they're resumable.
