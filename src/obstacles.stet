@@ -60,8 +60,6 @@ fn targets_read_by(step: Step, moves: [Move]) -> (Int, Int) {
   first = moves.partition_point(move => move.to + move.size <= step.from)
   read_end = step.from + step.size
   end = moves.partition_point(move => move.to < read_end)
-  prove end == moves.size or read_end <= moves[end].to
-  prove every index in end..moves.size { moves[end].to <= moves[index].to }
   (first, end)
 }
 
@@ -139,8 +137,6 @@ pub fn Obstacles.allow_parking(edit self, migration: Migration, memory: Memory) 
   claim @are_those_of(migration, memory)
 
   while not @unchecked.is_empty() {
-    invariant @are_those_of(migration, memory)
-
     index = @unchecked.key_at(@unchecked.size - 1)
     move = migration.moves[index]
     if not @has_one_for(index, move, migration, memory) and not has_arrived(move, memory) {

@@ -208,7 +208,11 @@ pub fn verify(take migration: Migration, take steps: List<Step>) -> Verified {
   var runs = List<Run>()
   for done, step in steps {
     invariant is_labeled_truly(memory, steps[..done])
+
+    // A block that isn't due another look still can't move.
     invariant obstacles.are_those_of(migration, memory)
+
+    // A byte that's in a block's way is the only copy, and hasn't been parked before.
     invariant unshifted_are_untouched(migration, memory, steps[..done])
     invariant rules.parks_as_last_resort(migration, steps[..done])
     invariant rules.parks_no_byte_twice(steps[..done])
@@ -255,10 +259,7 @@ pub fn Verified.memory_after(self, count: Size) -> Memory {
   var memory = starting_memory(@migration.moves)
   var runs = List<Run>()
   for done in 0..count {
-    invariant is_labeled_truly(memory, @steps[..done])
-
     apply(edit memory, @steps[done], edit runs) catch _ { panic("these steps have run before") }
-    prove @steps[..done + 1] == @steps[..done] + [@steps[done]]
   }
 
   memory
