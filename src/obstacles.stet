@@ -124,6 +124,10 @@ fn Obstacles.has_one_for(
 }
 
 fn has_arrived(move: Move, memory: Memory) -> Bool {
+  claim if result {
+    every at in move.to..move.to + move.size { memory.has(at, move.to - move.from) }
+  }
+
   memory.holds(Run { start: move.to, end: move.to + move.size, shift: move.to - move.from })
 }
 
