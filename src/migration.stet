@@ -5,12 +5,16 @@ pub data Move { name: Text, from: Size, to: Size, size: Size }
 
 pub fn Move.is_in_place(self) -> Bool { @from == @to }
 
+// The most bytes that one step may copy.
+pub type CopyLimit = Size where it >= 1
+
 pub type Migration {
   pub readonly region_size: Size,
   pub readonly scratch_size: Size,
-  pub readonly is_resumable: Bool,     // Whether the program has to survive a power cut.
-  pub readonly moves: List<Move>,      // One for each block, in order of target.
-  pub readonly by_source: List<Size>,  // The indexes of the moves, in order of source.
+  pub readonly is_resumable: Bool,      // Whether the program has to survive a power cut.
+  pub readonly copy_limit: CopyLimit?,  // None if a step may be of any length.
+  pub readonly moves: List<Move>,       // One for each block, in order of target.
+  pub readonly by_source: List<Size>,   // The indexes of the moves, in order of source.
 }
   claim every move in @moves {
     move.size > 0 and max(move.from, move.to) + move.size <= @region_size
@@ -105,11 +109,13 @@ pub fn Migration.new(
   after: Layout,
   scratch_size: Size,
   is_resumable: Bool = false,
+  copy_limit: CopyLimit? = none,
 ) -> Migration {
   claim if succeeds {
     result.goes_between(before, after)
       and result.scratch_size == scratch_size
       and result.is_resumable == is_resumable
+      and result.copy_limit == copy_limit
   }
 
   claim succeeds
@@ -165,7 +171,14 @@ pub fn Migration.new(
     moves.push(Move { name: block.name, from, to: block.offset, size: block.size })
   }
 
-  Migration { region_size: after.region_size, scratch_size, is_resumable, moves, by_source }
+  Migration {
+    region_size: after.region_size,
+    scratch_size,
+    is_resumable,
+    copy_limit,
+    moves,
+    by_source,
+  }
 }
 
 // Returns the indexes of the moves whose blocks start out with a byte in `start..end`.

@@ -41,6 +41,7 @@ fn has_direct_move(migration: Migration, memory: [Int]) -> Bool {
 pub fn broken_rule(migration: Migration, steps: [Step]) -> Str? {
   var memory = List.filled_by(migration.region_size + migration.scratch_size, at => Int(at))
   for step in steps {
+    if migration.copy_limit is some(limit) and step.size > limit { return "too long" }
     overlaps = step.from < step.to + step.size and step.to < step.from + step.size
     if migration.is_resumable and (overlaps or step.direction != :forward) {
       return "can't be repeated"

@@ -36,6 +36,10 @@ pub spec fn stays_inside(step: Step, migration: Migration) -> Bool {
   }
 }
 
+pub spec fn keeps_copy_limit(step: Step, migration: Migration) -> Bool {
+  if migration.copy_limit is some(limit) { step.size <= limit }
+}
+
 // The step goes forward, and its destination doesn't overlap its source.
 pub spec fn can_be_repeated(step: Step) -> Bool {
   step.direction == :forward and every at in step.to..step.to + step.size { not step.reads(at) }

@@ -1,7 +1,7 @@
 // Migrations for the other tests to use.
 import random
 import ./layout { Layout }
-import ./migration { Migration }
+import ./migration { CopyLimit, Migration }
 
 // Turns a picture with a letter for each byte, such as "aab..c", into the text of a layout.
 pub fn layout_text(picture: Str) -> Text {
@@ -14,8 +14,15 @@ pub fn layout_text(picture: Str) -> Text {
   text
 }
 
-pub fn drawn(before: Str, after: Str, scratch: Size = 0, resumable: Bool = false) -> Migration {
-  Migration(layout.parse(layout_text(before)), layout.parse(layout_text(after)), scratch, resumable)
+pub fn drawn(
+  before: Str,
+  after: Str,
+  scratch: Size = 0,
+  resumable: Bool = false,
+  limit: CopyLimit? = none,
+) -> Migration {
+  (was, now) = (layout.parse(layout_text(before)), layout.parse(layout_text(after)))
+  Migration(was, now, scratch, resumable, limit)
 }
 
 // Returns up to 8 blocks in a nearly full region. The new layout either shuffles them or swaps a

@@ -11,6 +11,7 @@ import ./rules
 
 pub table Flaw           | message: Str {
   out_of_bounds          | "a step is empty, or leaves the region or the scratch allowance"
+  too_long               | "a step copies more bytes than the limit"
   wrong_direction        | "a step overwrites its own source before it has read it"
   cannot_be_repeated     | "a step of a resumable program goes backward, or overlaps its source"
   writes_block_in_place  | "a step writes to a block that's already in place"
@@ -27,6 +28,7 @@ pub type Verified { pub readonly migration: Migration, pub readonly steps: List<
   claim every move in @migration.moves { rules.ends_intact(move, @steps) }
   claim every step in @steps { rules.spares_blocks_in_place(step, @migration.moves) }
   claim every step in @steps { rules.stays_inside(step, @migration) }
+  claim every step in @steps { rules.keeps_copy_limit(step, @migration) }
   claim rules.parks_as_last_resort(@migration, @steps)
   claim rules.parks_no_byte_twice(@steps)
   claim if @migration.is_resumable {
@@ -220,6 +222,7 @@ pub fn verify(take migration: Migration, take steps: List<Step>) -> Verified {
     spec before = memory
     if not is_in_bounds(migration, step.from, step.size) { fail Flaw.out_of_bounds }
     if not is_in_bounds(migration, step.to, step.size) { fail Flaw.out_of_bounds }
+    if migration.copy_limit is some(limit) and step.size > limit { fail Flaw.too_long }
     if migration.is_resumable and not is_repeatable(step) { fail Flaw.cannot_be_repeated }
     if not in_place.is_free(step.to, step.to + step.size) { fail Flaw.writes_block_in_place }
     if step.kind == :park and not obstacles.allow_parking(migration, memory) {

@@ -37,6 +37,20 @@ test "a step can't pass the allowance, or lie across the region's end" {
   expect flaw(drawn(".a", "a."), [outside]) == :out_of_bounds
 }
 
+test "a step can copy as much as the limit, and no more" {
+  expect flaw(drawn("aabb", "bbaa", scratch: 2, limit: 2), swap_steps) is none
+  migration = drawn("aabb", "bbaa", scratch: 2, limit: 1)
+  in_parts = swap_steps.flat_map(
+    whole => [0, 1].map(i => step(whole.kind, whole.from + i, whole.to + i, 1, whole.block))
+  )
+  expect flaw(migration, in_parts) is none
+
+  uncut = each(0..3)
+  steps = in_parts[..2 * uncut] + [swap_steps[uncut]] + in_parts[2 * uncut + 2..]
+  expect flaw(migration, steps) == :too_long
+  expect model.broken_rule(migration, steps) == "too long"
+}
+
 test "a copy that overlaps itself has to go the right way" {
   up = drawn("aaa.", ".aaa")
   expect flaw(up, [step(:move, 0, 1, 3, direction: :backward)]) is none
