@@ -106,6 +106,19 @@ pub fn last_addresses(migration: Migration, steps: [Step]) -> List<Int> {
   addresses
 }
 
+// Deals each copy's bytes into steps, in the order that it copies them, and starts a new step
+// whenever one is full.
+pub fn cut_into_parts(copies: [Step], limit: Int) -> List<Step> {
+  copies.flat_map(whole => {
+    var offsets = List.filled_by(whole.size, i => Int(i))
+    if whole.direction == :backward { offsets.reverse() }
+    offsets.chunks(limit).map(part => {
+      lowest = min(part[0], part[part.size - 1])
+      Step { ..whole, from: whole.from + lowest, to: whole.to + lowest, size: part.size }
+    })
+  })
+}
+
 // With no spare byte, the first copy that changes anything destroys the only copy of a byte.
 pub fn is_impossible(migration: Migration) -> Bool {
   migration.moves.sum(move => move.size) == migration.region_size + migration.scratch_size

@@ -15,9 +15,11 @@
 //
 // In a resumable program, a piece that overlaps its target is in its own way. It slides a part at a
 // time, and any piece that can go whole goes first.
+//
+// If there's a copy limit, the copies are cut into parts at the end.
 import sorted
 import ./holes { Holes }
-import ./migration { Migration }
+import ./migration { CopyLimit, Migration }
 import ./parking { Parking }
 import ./program { Direction, Kind, Step }
 import ./rules
@@ -210,6 +212,22 @@ fn Planner.fill_holes(edit self, migration: Migration) {
   }
 }
 
+// A copy's parts go in its own direction, so its bytes are copied in the same order as before.
+fn in_parts(copies: [Step], limit: CopyLimit) -> List<Step> {
+  var parts = List<Step>()
+  for whole in copies {
+    var done = 0
+    while done < whole.size {
+      size = min(limit, whole.size - done)
+      offset = if whole.direction == :forward { done } else { whole.size - done - size }
+      parts.push(Step { ..whole, from: whole.from + offset, to: whole.to + offset, size })
+      done += size
+    }
+  }
+
+  parts
+}
+
 // It uses no clock, no random numbers and no other port, so its answer is always the same.
 pub fn plan(migration: Migration) -> List<Step> uses nothing {
   claim fails == rules.is_stuck(migration)
@@ -237,5 +255,5 @@ pub fn plan(migration: Migration) -> List<Step> uses nothing {
     }
   }
 
-  planner.steps
+  if migration.copy_limit is some(limit) { in_parts(planner.steps, limit) } else { planner.steps }
 }

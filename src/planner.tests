@@ -3,7 +3,7 @@ import ./layout
 import ./model
 import ./program
 import ./samples {
-  awkward_migration, drawn, ordinary_migration, random_migration, sliding_migration,
+  awkward_migration, drawn, ordinary_migration, random_migration, sliding_migration, with_limit,
   with_room_of_either_kind,
 }
 import ./verifier
@@ -398,4 +398,59 @@ test "blocks that are aligned move in aligned steps" {
       expect steps.all(step => step.from % 8 == 0 and step.to % 8 == 0 and step.size % 8 == 0)
     }
   }
+}
+
+test "a long copy goes in parts, in its own direction, and the short part is the last" {
+  expect outline(drawn(".aaaaa", "aaaaa.", limit: 2))
+    == ["move 1 0 2 forward", "move 3 2 2 forward", "move 5 4 1 forward"]
+  expect outline(drawn("aaaaa.", ".aaaaa", limit: 2))
+    == ["move 3 4 2 backward", "move 1 2 2 backward", "move 0 1 1 backward"]
+}
+
+test "a part keeps its copy's direction, even if it doesn't overlap itself" {
+  expect outline(drawn("aaa..", "..aaa", limit: 2))
+    == ["move 1 3 2 backward", "move 0 2 1 backward"]
+}
+
+test "parks and unparks go in parts too" {
+  expect outline(drawn("aaabbb", "bbbaaa", scratch: 3, limit: 2)) == [
+    "park 0 6 2 forward",
+    "park 2 8 1 forward",
+    "move 3 0 2 forward",
+    "move 5 2 1 forward",
+    "unpark 6 3 2 forward",
+    "unpark 8 5 1 forward",
+  ]
+}
+
+fn expect_good_plans_with_any_limit(unlimited: Migration) {
+  if model.is_impossible(unlimited) {
+    expect plan(with_limit(unlimited, 1)) fails Impossible {}
+    return
+  }
+
+  copies = plan(unlimited)
+  longest = copies.map(step => step.size).max() else 1
+  for limit in 1..=longest {
+    migration = with_limit(unlimited, limit)
+    steps = verifier.verify(migration, plan(migration)).steps
+    expect model.broken_rule(migration, steps) is none
+    expect steps == model.cut_into_parts(copies, limit)
+  }
+}
+
+test "with any limit, a few small blocks keep every rule, and their copies are only cut" {
+  pictures = arrangements(["a", "bbb", "cccccccc", "."])
+  scratch = each(0, 2, 7, 8)
+  for before in pictures {
+    for after in pictures {
+      expect_good_plans_with_any_limit(drawn(before, after, scratch))
+    }
+  }
+}
+
+test "with any limit, random migrations keep every rule, and their copies are only cut" (
+  seed: Int,
+) {
+  expect_good_plans_with_any_limit(random_migration(seed))
 }

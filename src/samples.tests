@@ -1,7 +1,7 @@
 // Migrations for the other tests to use.
 import random
 import ./layout { Layout }
-import ./migration { CopyLimit, Migration }
+import ./migration { CopyLimit, Migration, Move }
 
 // Turns a picture with a letter for each byte, such as "aab..c", into the text of a layout.
 pub fn layout_text(picture: Str) -> Text {
@@ -145,6 +145,17 @@ pub fn sliding_migration(seed: Int) -> Migration {
   Migration(before, packed(edit rng, sizes, order, free), scratch)
 }
 
+// Returns the old layout and the new one, with every block `shift` bytes higher.
+fn layouts_of(moves: [Move], region_size: Int, shift: Int = 0) -> (Layout, Layout) {
+  var before = "region {region_size}\n", after = copy before
+  for move in moves {
+    before.add("{move.name} {move.from + shift} {move.size}\n")
+    after.add("{move.name} {move.to + shift} {move.size}\n")
+  }
+
+  (layout.parse(before), layout.parse(after))
+}
+
 // Returns the same moves for a resumable program. Half of the time the allowance becomes a stretch
 // that's free in both layouts, at one end of the region, and little or no scratch is left.
 pub fn with_room_of_either_kind(migration: Migration, seed: Int) -> Migration {
@@ -155,11 +166,12 @@ pub fn with_room_of_either_kind(migration: Migration, seed: Int) -> Migration {
   }
 
   shift = rng.below(2) * stretch
-  var before = "region {migration.region_size + stretch}\n", after = copy before
-  for move in migration.moves {
-    before.add("{move.name} {move.from + shift} {move.size}\n")
-    after.add("{move.name} {move.to + shift} {move.size}\n")
-  }
+  (before, after) = layouts_of(migration.moves, migration.region_size + stretch, shift)
+  Migration(before, after, scratch, is_resumable: true)
+}
 
-  Migration(layout.parse(before), layout.parse(after), scratch, is_resumable: true)
+// Returns the same moves and options, with this copy limit.
+pub fn with_limit(migration: Migration, limit: CopyLimit) -> Migration {
+  (before, after) = layouts_of(migration.moves, migration.region_size)
+  Migration(before, after, migration.scratch_size, migration.is_resumable, limit)
 }
