@@ -16,10 +16,11 @@
 // In a resumable program, a piece that overlaps its target is in its own way. It slides a part at a
 // time, and any piece that can go whole goes first.
 //
-// If there's a copy limit, the copies are cut into parts at the end.
+// If there's a copy limit, the copies are cut into parts at the end. Only a slide looks at the
+// limit before that, since not all of its parks can be cut.
 import sorted
 import ./holes { Holes }
-import ./migration { CopyLimit, Migration }
+import ./migration { CopyLimit, Migration, Move }
 import ./parking { Parking }
 import ./program { Direction, Kind, Step }
 import ./rules
@@ -37,6 +38,11 @@ fn Piece.clearance(self) -> Int { min(@target.size(), @distance.abs()) }
 fn Piece.front(self) -> Span {
   start = if @distance > 0 { @target.end - @clearance() } else { @target.start }
   Span { start, end: start + @clearance() }
+}
+
+// For a piece that overlaps its target, returns where the `size` bytes beside its front begin.
+fn Piece.start_of_lead(self, size: Int) -> Int {
+  if @distance > 0 { @front().start - size } else { @front().end }
 }
 
 type Planner {
@@ -184,17 +190,60 @@ fn Planner.widen(edit self, migration: Migration, piece: Piece, hole: Span) -> B
   true
 }
 
+// Says whether no piece has a byte in its way in `start..end`.
+fn Planner.is_clear(self, start: Int, end: Int) -> Bool {
+  var at = start
+  while at < end and @piece_from(at) is some(piece) and piece.target.start < end {
+    hole = Span { start: max(at, piece.target.start), end: min(end, piece.target.end) }
+    if not @holes.open.has(hole) { return false }
+    at = hole.end
+  }
+
+  true
+}
+
+// Says whether these bytes are all that's in some block's way.
+fn Planner.would_free_a_block(self, moves: [Move], leaving: Span) -> Bool {
+  for move in moves[moves.partition_point(move => move.to + move.size <= leaving.start)..] {
+    if move.to >= leaving.end { break }
+    if @is_clear(move.to, leaving.start) and @is_clear(leaving.end, move.to + move.size) {
+      return true
+    }
+  }
+
+  false
+}
+
+// Says whether a slide can park this many bytes in several parts. Every block has to stay
+// obstructed until the last part, which the end of a slide doesn't always allow.
+fn Planner.can_park_in_parts(
+  self,
+  moves: [Move],
+  piece: Piece,
+  size: Int,
+  limit: CopyLimit,
+) -> Bool {
+  part_count = size.ceil_div(limit)
+  from = piece.start_of_lead(size)
+  not @would_free_a_block(moves, Span { start: from, end: from + (part_count - 1) * limit })
+}
+
 // Moves the leading part of a piece that's in its own way, and whose front is free. A direct step
 // carries as many bytes as the piece's distance. Parking takes two steps, so it has to carry more
 // than twice that. It carries a multiple of that, or all that's left, so every park saves a step.
 fn Planner.slide(edit self, migration: Migration, piece: Piece, front: Span) {
   var room = @parking.room_to_slide(piece.target.size())
   if room.size() < piece.target.size() { room.end -= room.size() % front.size() }
+  if migration.copy_limit is some(limit)
+      and room.size() > limit
+      and not @can_park_in_parts(migration.moves, piece, room.size(), limit) {
+    room.end = room.start + limit - limit % front.size()
+  }
+
   if room.size() <= 2 * front.size() {
     @fill(piece, front, front)
   } else {
-    from = if piece.distance > 0 { front.start - room.size() } else { front.end }
-    @park(migration, piece, from, room)
+    @park(migration, piece, piece.start_of_lead(room.size()), room)
   }
 }
 

@@ -423,6 +423,35 @@ test "parks and unparks go in parts too" {
   ]
 }
 
+test "a slide's park goes in parts, if every block stays obstructed until the last" {
+  expect outline(drawn("aaaaaa.", ".aaaaaa", scratch: 6, resumable: true, limit: 3)) == [
+    "park 0 7 3 forward",
+    "park 3 10 3 forward",
+    "unpark 7 1 3 forward",
+    "unpark 10 4 3 forward",
+  ]
+}
+
+test "a slide parks one part at a time, if an early part would clear another block's way" {
+  expect outline(drawn("baaaaaa.", ".baaaaaa", scratch: 6, resumable: true, limit: 3)) == [
+    "park 4 8 3 forward",
+    "unpark 8 5 3 forward",
+    "park 1 8 3 forward",
+    "move 0 1 1 forward",
+    "unpark 8 2 3 forward",
+  ]
+}
+
+test "a slide parks one part at a time, if the last part would be in no block's way" {
+  expect outline(drawn(".aaaaaaa", "aaaaaaa.", scratch: 7, resumable: true, limit: 3)) == [
+    "park 1 8 3 forward",
+    "unpark 8 0 3 forward",
+    "park 4 8 3 forward",
+    "unpark 8 3 3 forward",
+    "move 7 6 1 forward",
+  ]
+}
+
 fn expect_good_plans_with_any_limit(unlimited: Migration) {
   if model.is_impossible(unlimited) {
     expect plan(with_limit(unlimited, 1)) fails Impossible {}
@@ -435,22 +464,24 @@ fn expect_good_plans_with_any_limit(unlimited: Migration) {
     migration = with_limit(unlimited, limit)
     steps = verifier.verify(migration, plan(migration)).steps
     expect model.broken_rule(migration, steps) is none
-    expect steps == model.cut_into_parts(copies, limit)
+
+    // The copies are only cut, unless that would break a rule.
+    parts = model.cut_into_parts(copies, limit)
+    expect steps == parts or model.broken_rule(migration, parts) == "parked too soon"
   }
 }
 
-test "with any limit, a few small blocks keep every rule, and their copies are only cut" {
+test "with any limit, a few small blocks keep every rule" {
   pictures = arrangements(["a", "bbb", "cccccccc", "."])
   scratch = each(0, 2, 7, 8)
+  resumable = each(false, true)
   for before in pictures {
     for after in pictures {
-      expect_good_plans_with_any_limit(drawn(before, after, scratch))
+      expect_good_plans_with_any_limit(drawn(before, after, scratch, resumable))
     }
   }
 }
 
-test "with any limit, random migrations keep every rule, and their copies are only cut" (
-  seed: Int,
-) {
-  expect_good_plans_with_any_limit(random_migration(seed))
+test "with any limit, random migrations keep every rule" (seed: Int) {
+  expect_good_plans_with_any_limit(random_migration(seed, each(false, true)))
 }
