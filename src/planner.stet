@@ -214,8 +214,8 @@ fn Planner.would_free_a_block(self, moves: [Move], leaving: Span) -> Bool {
   false
 }
 
-// Says whether a slide can park this many bytes in several parts. Every block has to stay
-// obstructed until the last part, which the end of a slide doesn't always allow.
+// Says whether a slide can park this many bytes in several parts. That still has to save steps. And
+// every block has to stay obstructed until the last part, which a slide's end doesn't always allow.
 fn Planner.can_park_in_parts(
   self,
   moves: [Move],
@@ -224,6 +224,7 @@ fn Planner.can_park_in_parts(
   limit: CopyLimit,
 ) -> Bool {
   part_count = size.ceil_div(limit)
+  if 2 * part_count >= size.ceil_div(piece.clearance()) { return false }
   from = piece.start_of_lead(size)
   not @would_free_a_block(moves, Span { start: from, end: from + (part_count - 1) * limit })
 }
@@ -231,6 +232,7 @@ fn Planner.can_park_in_parts(
 // Moves the leading part of a piece that's in its own way, and whose front is free. A direct step
 // carries as many bytes as the piece's distance. Parking takes two steps, so it has to carry more
 // than twice that. It carries a multiple of that, or all that's left, so every park saves a step.
+// A park that can't go in parts is shortened to fit the copy limit.
 fn Planner.slide(edit self, migration: Migration, piece: Piece, front: Span) {
   var room = @parking.room_to_slide(piece.target.size())
   if room.size() < piece.target.size() { room.end -= room.size() % front.size() }

@@ -452,6 +452,53 @@ test "a slide parks one part at a time, if the last part would be in no block's 
   ]
 }
 
+test "a block isn't parked if the limit leaves no steps to save" {
+  expect outline(drawn("aaaaaa..", "..aaaaaa", scratch: 6, resumable: true, limit: each(2..=5)))
+    == ["move 4 6 2 forward", "move 2 4 2 forward", "move 0 2 2 forward"]
+}
+
+test "a slide parks one part, if that saves steps and two wouldn't" {
+  expect outline(drawn("aaaa.", ".aaaa", scratch: 4, resumable: true, limit: 3))
+    == ["park 1 5 3 forward", "move 0 1 1 forward", "unpark 5 2 3 forward"]
+}
+
+// Returns the steps that these bytes of a block take, if they slide with no parking.
+fn direct_steps(move: Move, size: Int, limit: Int) -> Int {
+  distance = (move.to - move.from).abs()
+  size / distance * distance.ceil_div(limit) + (size % distance).ceil_div(limit)
+}
+
+test "with a limit and no cycle, a block is still parked only if that saves steps" (seed: Int) {
+  for round in 0..10 {
+    unlimited = random_migration(seed *% 10 +% round, resumable: true)
+    if not has_an_order(unlimited) { continue }
+    for limit in 1..20 {
+      steps = plan(with_limit(unlimited, limit))
+      for index, move in unlimited.moves {
+        if move.from == move.to { continue }
+        own = steps.filter(step => step.block == index)
+        direct = direct_steps(move, move.size, limit)
+        expect if own.any(step => step.kind == :park) {
+          own.size < direct
+        } else {
+          own.size == direct
+        }
+      }
+    }
+  }
+}
+
+// Says whether this copy parks bytes of a sliding block, and would save no steps if it were cut.
+fn is_wasteful_in_parts(whole: Step, migration: Migration, limit: Int) -> Bool {
+  move = migration.moves[whole.block]
+  migration.is_resumable
+    and whole.kind == :park
+    and whole.size > limit
+    and move.from <= whole.from
+    and whole.from + whole.size <= move.from + move.size
+    and 2 * whole.size.ceil_div(limit) >= direct_steps(move, whole.size, limit)
+}
+
 fn expect_good_plans_with_any_limit(unlimited: Migration) {
   if model.is_impossible(unlimited) {
     expect plan(with_limit(unlimited, 1)) fails Impossible {}
@@ -467,7 +514,9 @@ fn expect_good_plans_with_any_limit(unlimited: Migration) {
 
     // The copies are only cut, unless that would break a rule.
     parts = model.cut_into_parts(copies, limit)
-    expect steps == parts or model.broken_rule(migration, parts) == "parked too soon"
+    expect steps == parts
+      or model.broken_rule(migration, parts) == "parked too soon"
+      or copies.any(whole => is_wasteful_in_parts(whole, migration, limit))
   }
 }
 
