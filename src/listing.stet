@@ -9,7 +9,9 @@ fn count_of_bytes(count: Int) -> Text { "{count} {if count == 1 { "byte" } else 
 
 fn add_header(edit out: Text, migration: Migration) {
   region = count_of_bytes(migration.region_size)
-  out.add("# region {region}, scratch allowance {count_of_bytes(migration.scratch_size)}\n")
+  out.add("# region {region}, scratch allowance {count_of_bytes(migration.scratch_size)}")
+  if migration.copy_limit is some(limit) { out.add(", copy limit {count_of_bytes(limit)}") }
+  out.push('\n')
   for index, move in migration.moves {
     if move.is_in_place() {
       out.add("# {move.name} stays at {move.to}\n")

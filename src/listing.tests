@@ -1,7 +1,7 @@
 import ./layout
 import ./planner
 import ./program { Direction, Kind }
-import ./samples { drawn, random_migration }
+import ./samples { drawn, random_migration, with_limit }
 import ./verifier
 
 fn listing(migration: Migration) -> Text {
@@ -81,6 +81,10 @@ fn expect_to_read_back(migration: Migration) {
 
 test "the printed steps are the verified ones, and the summary adds them up" (seed: Int) {
   expect_to_read_back(random_migration(seed)) catch planner.Impossible(_) {}
+}
+
+test "each part of a copy is printed and counted as a step" (seed: Int) {
+  expect_to_read_back(with_limit(random_migration(seed), each(1, 3))) catch planner.Impossible(_) {}
 }
 
 test "the heading gives each block's offsets, and the blocks in its way" (seed: Int) {

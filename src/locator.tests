@@ -1,6 +1,6 @@
 import ./model
 import ./planner
-import ./samples { drawn, random_migration }
+import ./samples { drawn, random_migration, with_limit }
 import ./verifier
 
 fn planned(migration: Migration) -> Verified { verifier.verify(migration, planner.plan(migration)) }
@@ -56,6 +56,12 @@ test "at every count, each byte is where it was last copied to, and no cut has h
   seed: Int,
 ) {
   verified = planned(random_migration(seed, resumable: true)) catch planner.Impossible(_) { return }
+  for count in 0..=verified.steps.size { expect_the_places_to_be_right(verified, count, seed) }
+}
+
+test "with a copy limit, the places are right after every part" (seed: Int) {
+  migration = with_limit(random_migration(seed, resumable: true), each(1, 3, 7))
+  verified = planned(migration) catch planner.Impossible(_) { return }
   for count in 0..=verified.steps.size { expect_the_places_to_be_right(verified, count, seed) }
 }
 

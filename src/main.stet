@@ -1,11 +1,11 @@
-// relayout OLD NEW [--scratch BYTES] [--resumable [--locate COUNT]]
+// relayout OLD NEW [--scratch BYTES] [--max-copy BYTES] [--resumable [--locate COUNT]]
 import cli
 import io
 import system
 import ./layout { Layout }
 import ./listing
 import ./locator { Located }
-import ./migration { Migration }
+import ./migration { CopyLimit, Migration }
 import ./planner
 import ./rules
 import ./verifier { Verified }
@@ -15,12 +15,17 @@ data Options {
   before: cli.File,
   after: cli.File,
   scratch: Text = "0",  // how many bytes outside the region may be used
+  max_copy: Text?,      // the most bytes that one step may copy
   resumable: Bool,      // plan steps that can be repeated after a power cut
   locate: Text?,        // with --resumable, print where every byte is after this many steps
 }
 
 Options is cli.Cli {
-  before as "OLD", after as "NEW", scratch as "-s --scratch BYTES", locate as "--locate COUNT"
+  before as "OLD",
+  after as "NEW",
+  scratch as "-s --scratch BYTES",
+  max_copy as "--max-copy BYTES",
+  locate as "--locate COUNT"
 }
 
 type Failure = impossible | bad_input(Text) | write_failed(Text)
@@ -36,6 +41,18 @@ fn read_layout(file: cli.File) -> Layout {
   }
 }
 
+fn read_copy_limit(word: Str) -> CopyLimit {
+  claim if succeeds { layout.spells(word, result) }
+
+  out_of_range = "--max-copy: `{word}` isn't a number from 1 to 2^56, in decimal or 0x hex"
+  size = layout.parse_size(word) catch problem {
+    if problem is :bad_number(_) { fail Failure.bad_input(out_of_range) }
+    fail Failure.bad_input("--max-copy: {problem.message()}")
+  }
+
+  CopyLimit.of(size) else fail Failure.bad_input(out_of_range)
+}
+
 fn read_migration(options: Options) -> Migration {
   claim if succeeds {
     layout.spells(options.scratch, result.scratch_size)
@@ -49,13 +66,22 @@ fn read_migration(options: Options) -> Migration {
       }
   }
 
+  claim if succeeds {
+    if options.max_copy is some(word) {
+      result.copy_limit is some(limit) and layout.spells(word, limit)
+    } else {
+      result.copy_limit is none
+    }
+  }
+
   scratch_size = layout.parse_size(options.scratch) catch problem {
     fail Failure.bad_input("--scratch: {problem.message()}")
   }
 
+  copy_limit: CopyLimit? = if options.max_copy is some(word) { read_copy_limit(word) } else { none }
   before = read_layout(options.before)
   after = read_layout(options.after)
-  Migration(before, after, scratch_size, options.resumable) catch e {
+  Migration(before, after, scratch_size, options.resumable, copy_limit) catch e {
     fail Failure.bad_input(e.message())
   }
 }

@@ -282,6 +282,130 @@ test "an impossible move has no places" with scenarios {
   })
 }
 
+fn with_long_copies(scene: fn()) {
+  files = [
+    ("log_old", "region 24\nlog 0 10\n"),
+    ("log_new", "region 24\nlog 12 10\n"),
+    ("three_old", "region 16\nboot 0 2\ntrips 4 8\ncfg 12 4\n"),
+    ("three_new", "region 16\nboot 0 2\ntrips 2 8\ncfg 10 4\n"),
+    ("id_old", "region 10\nid 7 3\n"),
+    ("id_new", "region 10\nid 0 3\n"),
+    ("full_old", "region 8\na 0 4\nb 4 4\n"),
+    ("full_new", "region 8\nb 0 4\na 4 4\n"),
+  ]
+  with_files(files, scene)
+}
+
+test "--max-copy does a long copy in parts" with scenarios {
+  expected = """
+    # region 24 bytes, scratch allowance 0 bytes, copy limit 4 bytes
+    # log goes from 0 to 12
+    move   region+0   region+12  4  forward  # log
+    move   region+4   region+16  4  forward  # log
+    move   region+8   region+20  2  forward  # log
+    # cost: 10 bytes in 3 steps
+    # parked: 0 bytes
+    # scratch used: 0 bytes
+    # verified on labeled memory
+
+    """
+  with_long_copies(() => {
+    expect run_command("log_old log_new --max-copy 4") == CommandResult { stdout: expected }
+  })
+}
+
+test "a copy that's just as long as the limit stays whole" with scenarios {
+  expected = """
+    # region 16 bytes, scratch allowance 64 bytes, copy limit 4 bytes
+    # boot stays at 0
+    # trips goes from 4 to 2
+    # cfg goes from 12 to 10, obstructed by trips
+    move   region+4   region+2   4  forward  # trips
+    move   region+8   region+6   4  forward  # trips
+    move   region+12  region+10  4  forward  # cfg
+    # cost: 12 bytes in 3 steps
+    # parked: 0 bytes
+    # scratch used: 0 bytes
+    # verified on labeled memory
+
+    """
+  with_long_copies(() => {
+    expect run_command("three_old three_new --scratch 64 --max-copy 0x4")
+      == CommandResult { stdout: expected }
+  })
+}
+
+test "a resumable program can go a byte at a time" with scenarios {
+  expected = """
+    # region 10 bytes, scratch allowance 0 bytes, copy limit 1 byte
+    # id goes from 7 to 0
+    move   region+7   region+0   1  forward  # id
+    move   region+8   region+1   1  forward  # id
+    move   region+9   region+2   1  forward  # id
+    # cost: 3 bytes in 3 steps
+    # parked: 0 bytes
+    # scratch used: 0 bytes
+    # resumable after a power cut
+    # verified on labeled memory
+
+    """
+  with_long_copies(() => {
+    expect run_command("id_old id_new --resumable --max-copy 1")
+      == CommandResult { stdout: expected }
+  })
+}
+
+test "a limit that no copy passes changes only the first line" with scenarios {
+  limit = each(4, 4096, 1 << 56)
+  expected = """
+    # region 16 bytes, scratch allowance 0 bytes, copy limit {limit} bytes
+    # log goes from 0 to 4
+    move   region+8   region+12  4  forward  # log
+    move   region+4   region+8   4  forward  # log
+    move   region+0   region+4   4  forward  # log
+    # cost: 12 bytes in 3 steps
+    # parked: 0 bytes
+    # scratch used: 0 bytes
+    # resumable after a power cut
+    # verified on labeled memory
+
+    """
+  with_resumable_cases(() => {
+    expect run_command("log_old log_new --resumable --max-copy {limit}")
+      == CommandResult { stdout: expected }
+  })
+}
+
+test "--locate counts each part as a step" with scenarios {
+  with_long_copies(() => {
+    expect run_command("log_old log_new --resumable --max-copy 4 --locate 2")
+      == places("2 of 3\nlog 0 8 region+12\nlog 8 2 region+8")
+    expect run_command("log_old log_new --resumable --max-copy 4 --locate 4")
+      == refusal(2, "--locate: `4` is too large, since the program has 3 steps")
+  })
+}
+
+test "a wrong limit is refused, even if the move is impossible" with scenarios {
+  command = each("log_old log_new", "full_old full_new", "full_old full_new --resumable --locate 0")
+  with_long_copies(() => {
+    for limit in ["0", "0x0", "4k", "-1", "0x", "0x100000000000001"] {
+      expect run_command("{command} --max-copy {limit}")
+        == refusal(2, "--max-copy: `{limit}` isn't a number from 1 to 2^56, in decimal or 0x hex")
+    }
+
+    expect run_command("{command} --max-copy 04") == refusal_of_zeros("--max-copy", "04")
+    missing = run_command("{command} --max-copy")
+    expect missing.exit_code == 2 and missing.stdout == "" and missing.stderr.contains("--max-copy")
+  })
+}
+
+test "a move that's impossible stays so with a limit" with scenarios {
+  with_long_copies(() => {
+    expect run_command("full_old full_new --max-copy 2")
+      == refusal(1, "the region is full, so this needs --scratch of 1 byte or more")
+  })
+}
+
 test "a reader that goes away ends the tool with 141" with scenarios {
   with_tool(() => {
     process = start_command("old new -s 1")
