@@ -534,3 +534,38 @@ test "with any limit, a few small blocks keep every rule" {
 test "with any limit, random migrations keep every rule" (seed: Int) {
   expect_good_plans_with_any_limit(random_migration(seed, each(false, true)))
 }
+
+test "blocks that are aligned move in aligned steps, if the limit is aligned too" {
+  pictures = arrangements(["a", "bb", "ccccccc", "."])
+  scratch = each(0, 24, 56)
+  resumable = each(false, true)
+  limit = each(8, 24, 40)
+  for before in pictures {
+    for after in pictures {
+      steps = plan(drawn(magnified(before), magnified(after), scratch, resumable, limit))
+      expect steps.all(step => step.from % 8 == 0 and step.to % 8 == 0 and step.size % 8 == 0)
+    }
+  }
+}
+
+// Expects at most the figure for no limit, and 3 × bytes that move ÷ limit steps more.
+fn expect_a_short_plan_with_a_limit(unlimited: Migration, seed: Int) {
+  blocks = unlimited.moves.count(move => move.from != move.to)
+  bytes = bytes_that_move(unlimited)
+  figure = if unlimited.is_resumable {
+    20 * blocks + 20 * bytes / model.room(unlimited)
+  } else {
+    10 * blocks + 10 * bytes / unlimited.scratch_size
+  }
+
+  var rng = random.new(seed)
+  limit = 1 + bytes / rng.between(1, 2000)
+  migration = with_limit(unlimited, limit)
+  expect verifier.verify(migration, plan(migration)).steps.size <= figure + 3 * bytes / limit
+}
+
+test "a limit adds steps in proportion to the bytes that move" (seed: Int) {
+  expect_a_short_plan_with_a_limit(awkward_migration(seed), seed)
+  expect_a_short_plan_with_a_limit(with_room_of_either_kind(awkward_migration(seed), seed), seed)
+  expect_a_short_plan_with_a_limit(with_room_of_either_kind(sliding_migration(seed), seed), seed)
+}

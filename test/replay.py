@@ -27,13 +27,24 @@ def plan(old, new, scratch, *options):
     return subprocess.run(command, check=True, stdout=subprocess.PIPE, text=True).stdout.splitlines()
 
 
-def replay(old, new, scratch):
+def limit_option(limit):
+    return ["--max-copy", str(limit)] if limit else []
+
+
+def steps_in(lines, limit):
+    """Returns FROM, TO, SIZE and DIRECTION for each step, and checks that none is too long."""
+    steps = [line.split()[1:5] for line in lines if not line.startswith("#")]
+    assert limit is None or all(int(size) <= limit for _, _, size, _ in steps)
+    return steps
+
+
+def replay(old, new, scratch, limit=None):
     """Checks that every block arrives and that the summary is right. Returns the count of steps."""
     (sources, region), (targets, _) = offsets(old), offsets(new)
     original = rng.randbytes(region)
     memory = {"region": bytearray(original), "scratch": bytearray(scratch)}
-    lines = plan(old, new, scratch)
-    steps = [line.split()[1:5] for line in lines if not line.startswith("#")]
+    lines = plan(old, new, scratch, *limit_option(limit))
+    steps = steps_in(lines, limit)
     cost = scratch_used = 0
     for source, target, size, direction in steps:
         (from_space, start), (to_space, to) = source.split("+"), target.split("+")
@@ -59,16 +70,17 @@ def span(address, size):
     return space, slice(int(start), int(start) + int(size))
 
 
-def replay_with_cuts(old, new, scratch):
+def replay_with_cuts(old, new, scratch, limit=None):
     """Runs a resumable program on a recorder that keeps losing power, and once recovers the blocks
     from its memory. Returns the count of steps."""
     (sources, region), (targets, _) = offsets(old), offsets(new)
     original = rng.randbytes(region)
     wanted = {name: original[at : at + size] for name, (at, size) in sources.items()}
     memory = {"region": bytearray(original), "scratch": bytearray(scratch)}
-    lines = plan(old, new, scratch, "--resumable")
+    options = ["--resumable", *limit_option(limit)]
+    lines = plan(old, new, scratch, *options)
     assert lines[-2:] == ["# resumable after a power cut", "# verified on labeled memory"]
-    steps = [line.split()[1:5] for line in lines if not line.startswith("#")]
+    steps = steps_in(lines, limit)
     dumped_at = rng.randrange(len(steps))
     for count, (source, target, size, direction) in enumerate(steps):
         (from_space, read), (to_space, written) = span(source, size), span(target, size)
@@ -77,7 +89,7 @@ def replay_with_cuts(old, new, scratch):
         memory[to_space][written] = rng.randbytes(int(size))
         if count == dumped_at:
             found = {name: bytearray() for name in targets}
-            places = plan(old, new, scratch, "--resumable", "--locate", str(count))
+            places = plan(old, new, scratch, *options, "--locate", str(count))
             assert places[0] == f"# steps finished: {count} of {len(steps)}"
             for name, offset, length, address in map(str.split, places[1:-1]):
                 space, place = span(address, length)
@@ -149,3 +161,25 @@ assert steps == sum(min(size, 2) for _, size in old)
 # The largest region there can be, where b slides by 4096 bytes through scratch.
 a, b = ("a", 4096), ("b", 2**56 - 4096)
 assert f"# cost: {2**57} bytes in 4 steps" in plan([a, b], [b, a], 2**56, "--resumable")
+
+# A copy limit. Twenty shuffled blocks in about 1 MB, with limits below and above the allowance.
+old = blocks(20, 100_000) + [(None, 256)]
+new = rng.sample(old, len(old))
+for limit in (7, 1000, 16384):
+    replay(old, new, 4096, limit)
+    replay_with_cuts(old, new, 4096, limit)
+
+# The 1 MB block slides through scratch if that saves steps, and otherwise directly.
+assert replay_with_cuts([log, gap], [gap, log], 4096, 1024) == 2 * 2**20 // 1024
+assert replay_with_cuts([log, gap], [gap, log], 4096, 8) == 2**20 // 4
+
+# Very many blocks slide by one byte, and each is all that's in the next one's way.
+old = blocks(50_000, 40)
+replay_with_cuts(old + [(None, 1)], [(None, 1)] + old, 64, 5)
+replay_with_cuts([(None, 1)] + old, old + [(None, 1)], 64, 5)
+
+# The largest region there can be, where b goes in 65,536 parts.
+lines = plan([a, b], [b, a], 2**56, "--max-copy", str(2**40))
+assert f"# cost: {2**56 + 4096} bytes in {2**16 + 2} steps" in lines
+lines = plan([a, b], [b, a], 2**56, "--max-copy", str(2**40), "--resumable")
+assert f"# cost: {2**57} bytes in {2**17 + 2} steps" in lines
