@@ -1,7 +1,9 @@
 # Notes
 
 ## Open questions
-None.
+- Should `--max-copy` cut a sliding block's park even if parking then saves no steps? The ticket cuts
+  every long copy, but doesn't lift the rule that a block is parked only if that saves steps. That
+  rule is kept, since parking would wear the memory for nothing.
 
 ## Rules that must always hold
 1. No step overwrites the only copy of a byte that's still needed.
@@ -22,7 +24,8 @@ None.
 12. Whatever the unfinished step did to its destination, the places that `--locate` gives hold every
     block whole.
 13. With `--max-copy`, no step copies more than the limit.
-14. A move that can be planned without a copy limit can be planned with any limit.
+14. A move that can be planned without a copy limit can be planned with any limit, given the memory
+    to hold its steps.
 
 ## Other rules
 - If no blocks obstruct each other in a cycle, each block that moves takes exactly one copy. With

@@ -66,7 +66,8 @@ spare byte, in a gap or in scratch, is enough for any plan.
 
 ## How long a program is
 
-With up to 20 blocks and at least 256 bytes of scratch, a program that isn't resumable has at most
+With up to 20 blocks and at least 256 bytes of scratch, a program that isn't resumable and has no
+copy limit has at most
 
     10 × (blocks that move + bytes that move ÷ allowance)
 
@@ -82,7 +83,8 @@ layouts can cost far more: swapping two equal blocks in a full region parks all 
 There's no figure for more blocks or less scratch, so **look at the number of steps** there. With
 little or no scratch, a narrow gap can take a step for every byte or two, and a gigabyte moved that
 way uses up the machine's memory before anything is printed. Blocks that are aligned to N bytes, in
-offset and size, with a region and an allowance that are too, move at least N bytes a step.
+offset and size, with a region and an allowance that are too, move at least N bytes a step, if
+any copy limit is aligned as well.
 
 Time and memory depend on the number of blocks and steps, and not on the region's size. A step takes
 a few microseconds and about 100 bytes, so shuffling 50 blocks in a full 1 GB region with 64 KB of
@@ -149,9 +151,46 @@ Each piece is `NAME OFFSET-IN-BLOCK SIZE ADDRESS`. Read a block's pieces in orde
 region and scratch, and it's whole, whatever the unfinished step did. The count is written like any
 other number, and runs from 0 to the number of steps.
 
-**`--locate` needs the layouts, the allowance and the version of relayout that made the program.**
-It plans the program again, and never sees the dump. With anything else it can print wrong places,
-and still call them verified. So keep all of those with each program that you ship.
+**`--locate` needs the layouts, the allowance, any `--max-copy` and the version of relayout that made
+the program.** It plans the program again, and never sees the dump. With anything else it can print
+wrong places, and still call them verified. So keep all of those with each program that you ship.
+
+## Limiting the length of a copy
+
+`--max-copy BYTES` is for a recorder that has to feed its watchdog between steps. It goes with any
+of the other options, and no step then copies more than BYTES, which is written like any other
+number and is at least 1. With `--max-copy 4`, a block of 10 bytes that goes from 0 to 12 takes:
+
+    # region 24 bytes, scratch allowance 0 bytes, copy limit 4 bytes
+    # log goes from 0 to 12
+    move   region+0   region+12  4  forward  # log
+    move   region+4   region+16  4  forward  # log
+    move   region+8   region+20  2  forward  # log
+    # cost: 10 bytes in 3 steps
+    # parked: 0 bytes
+    # scratch used: 0 bytes
+    # verified on labeled memory
+
+A longer copy is done in parts: BYTES at a time, and then what's left. A `backward` copy's parts
+start from its highest bytes. Each part has the copy's kind, direction and comment, and counts as a
+step in the summary, for the recorder's count and for `--locate`. If no copy is too long, only the
+listing's first line changes. Aligned blocks still move in aligned steps, if BYTES is aligned too.
+
+One kind of copy isn't always cut. In a resumable program, a sliding block's park goes in parts only
+if that still saves steps, and no block could move before the last part. Otherwise the block parks
+what one step can carry, or slides directly. So there a limit can change what's parked, and the cost.
+
+**A limit adds steps, and can take a block or a program past the figures above.** A copy of N bytes
+takes N ÷ BYTES steps, rounded up. Where one of the two figures for a whole program applies, add
+
+    3 × bytes that move ÷ BYTES
+
+to it. **That's tested on drawn layouts, and isn't proved or checked.** The twenty shuffled blocks
+in 1 MB typically take about 700 steps with a limit of 4096, 1,400 with 1024, and 4,500 with 256.
+
+No limit makes a move impossible, but every step is held in memory while it's verified. So 1 MB a
+byte at a time takes a second, 1 GB in 64-byte steps takes 20 seconds and 1.4 GB, and 1 GB a byte at
+a time would need over 80 GB.
 
 ## What's proved, and what isn't
 
@@ -163,6 +202,7 @@ accepts, when it's run a byte at a time in its stated directions,
 - leaves every block intact at its target,
 - never writes to a block that's already in place,
 - stays inside the region and the scratch allowance,
+- copies no more than `--max-copy` in any step, if that's given,
 - parks only when no direct move can proceed, which is when each block either has wholly arrived or
   has the only copy of another block's byte on its target (or in a resumable program, of one of its
   own that hasn't arrived),
@@ -185,12 +225,14 @@ too:
   the blocks that its text lists. They fit, don't overlap and have different names. Two layouts are
   paired just when they have the same region size and the same names with the same sizes, and each
   block then moves from its own offset in OLD to its own in NEW. The program that's handed to the
-  printer was verified for those blocks, for the allowance that was given, and as resumable if that
-  was asked for. The places that are handed to it are that program's, at the count that was given.
+  printer was verified for those blocks, for the allowance and any copy limit that were given, and
+  as resumable if that was asked for. The places that are handed to it are that program's, at the
+  count that was given.
 - **No program comes from a decimal number that's padded with zeros,** whether it's a region size,
-  an offset, a size or the allowance. Nor do any places come from such a count.
+  an offset, a size, the allowance or the copy limit. Nor do any places come from such a count.
 - **"No program exists" is true.** The planner says so just when a block has to move, the region is
-  full and there's no scratch. No program of copies inside the region could do it then.
+  full and there's no scratch, whatever the copy limit. No program of copies inside the region could
+  do it then.
 - **A block's obstructions** are just the other blocks that start out on its target.
 - **The figure for scratch used** reaches the highest byte of scratch that a step writes, and no
   further.
@@ -203,12 +245,14 @@ above. They don't rule out a panic, or running out of memory. So these are only 
 
 - that a valid layout is accepted, and what a refusal says,
 - that a line break other than LF or CR LF can't hide a block inside a comment,
-- that the planner finishes, with a plan that passes the check, whenever a program exists,
+- that the planner finishes, with a plan that passes the check, whenever a program exists, with
+  any copy limit or none,
 - how much it parks and how many steps it takes, that it uses that gap unless scratch would hold
   more, that a block takes one copy if there's no cycle, and that aligned blocks move in aligned
   steps,
 - for a resumable program, a block's steps and parks if there's no cycle, and its use of the stretch
   that's free in both layouts,
+- how a copy limit cuts copies into parts, and that it changes nothing else but those slides,
 - that `--locate` finds places that pass the check, that each is where its bytes were last copied
   to, and that pieces which follow on are joined,
 - that the printed text says what was verified, and that its cost and parked bytes add up, and
