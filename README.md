@@ -203,20 +203,23 @@ accepts, when it's run a byte at a time in its stated directions,
 - never writes to a block that's already in place,
 - stays inside the region and the scratch allowance,
 - copies no more than `--max-copy` in any step, if that's given,
-- parks only when no direct move can proceed, which is when each block either has wholly arrived or
-  has the only copy of another block's byte on its target (or in a resumable program, of one of its
-  own that hasn't arrived),
+- parks only when every block that hasn't wholly arrived is obstructed: its target holds the only
+  copy of another block's byte (in a resumable program, its own bytes that haven't arrived count
+  too),
 - parks no byte twice, and
 - takes every byte of a `move` or an `unpark` to its target, in the block that the step names.
 
 With `--resumable`, any program that it accepts also
 
 - has only `forward` steps, none of which writes to its own source, and
-- leaves every block intact at its target, however often and wherever the power is cut.
+- leaves every block intact at its target, however often and wherever the power is cut, on a
+  recorder that meets the assumptions under "Surviving a power cut".
 
 **The places of `--locate` are checked on every run too, and that check is proved.** They give each
 byte of each block once, and hold it at that count, whatever cuts came before and whatever the
-unfinished step did to its destination.
+unfinished step did to its destination, on such a recorder. That's for the program that `--locate`
+plans from the files and options that you give it. Nothing checks that it's the one that the
+recorder ran.
 
 src/rules.stet, src/power_cuts.stet and src/locator.stet say each of those exactly. These are proved
 too:
@@ -224,24 +227,22 @@ too:
 - **The blocks are the ones in your files.** A layout that's accepted has the region size and just
   the blocks that its text lists. They fit, don't overlap and have different names. Two layouts are
   paired just when they have the same region size and the same names with the same sizes, and each
-  block then moves from its own offset in OLD to its own in NEW. The program that's handed to the
-  printer was verified for those blocks, for the allowance and any copy limit that were given, and
-  as resumable if that was asked for. The places that are handed to it are that program's, at the
-  count that was given.
-- **No program comes from a decimal number that's padded with zeros,** whether it's a region size,
-  an offset, a size, the allowance or the copy limit. Nor do any places come from such a count.
+  block then moves from its own offset in OLD to its own in NEW.
+- **The checks use your options:** the allowance, any copy limit, `--resumable` and the count for
+  `--locate`.
+- **A decimal number that's padded with zeros is never accepted,** in a layout or in an option.
 - **"No program exists" is true.** The planner says so just when a block has to move, the region is
   full and there's no scratch, whatever the copy limit. No program of copies inside the region could
   do it then.
 - **A block's obstructions** are just the other blocks that start out on its target.
 - **The figure for scratch used** reaches the highest byte of scratch that a step writes, and no
   further.
-- **The gap that the planner picks** is the new layout's widest.
+- **The gap that's chosen for parking** is the new layout's widest. Its use is only tested.
 
 The proofs begin at the parsed command line and the text that was read, and stop before anything is
 turned back into text. They assume that the program is run to its end, and that nothing else writes
-to the region or to scratch meanwhile. For power cuts, they assume the recorder that's described
-above. They don't rule out a panic, or running out of memory. So these are only tested:
+to the region or to scratch meanwhile. They don't rule out a panic, or running out of memory. So
+these are only tested:
 
 - that a valid layout is accepted, and what a refusal says,
 - that a line break other than LF or CR LF can't hide a block inside a comment,
@@ -252,7 +253,8 @@ above. They don't rule out a panic, or running out of memory. So these are only 
   steps,
 - for a resumable program, a block's steps and parks if there's no cycle, and its use of the stretch
   that's free in both layouts,
-- how a copy limit cuts copies into parts, and that it changes nothing else but those slides,
+- how a copy limit cuts copies into parts, and that it changes nothing else, apart from how a
+  sliding block is parked in a resumable program,
 - that `--locate` finds places that pass the check, that each is where its bytes were last copied
   to, and that pieces which follow on are joined,
 - that the printed text says what was verified, and that its cost and parked bytes add up, and
