@@ -229,24 +229,27 @@ test "zeros are fine alone, after 0x, and in a name" with scenarios {
   })
 }
 
-fn places(lines: Str) -> CommandResult {
-  CommandResult { stdout: "# steps finished: {lines}\n# verified on labeled memory\n" }
+fn places(heading: Str, lines: Str) -> CommandResult {
+  CommandResult {
+    stdout: "# region {heading}\n# steps finished: {lines}\n# verified on labeled memory\n",
+  }
 }
 
 test "--locate prints where every byte is after that many steps" with scenarios {
   with_resumable_cases(() => {
     expect run_command("log_old log_new --resumable --locate 0")
-      == places("0 of 3\nlog 0 12 region+0")
+      == places("16 bytes, scratch allowance 0 bytes", "0 of 3\nlog 0 12 region+0")
     expect run_command("log_old log_new --resumable --locate 2")
-      == places("2 of 3\nlog 0 4 region+0\nlog 4 8 region+8")
+      == places("16 bytes, scratch allowance 0 bytes", "2 of 3\nlog 0 4 region+0\nlog 4 8 region+8")
     expect run_command("log_old log_new --resumable --locate 3")
-      == places("3 of 3\nlog 0 12 region+4")
+      == places("16 bytes, scratch allowance 0 bytes", "3 of 3\nlog 0 12 region+4")
     expect run_command("log_old log_old --resumable --locate 0")
-      == places("0 of 0\nlog 0 12 region+0")
+      == places("16 bytes, scratch allowance 0 bytes", "0 of 0\nlog 0 12 region+0")
     expect run_command("log_old log_new --resumable --scratch 12 --locate 1")
-      == places("1 of 2\nlog 0 12 scratch+0")
+      == places("16 bytes, scratch allowance 12 bytes", "1 of 2\nlog 0 12 scratch+0")
     expect run_command("three_old three_new --scratch 64 --resumable --locate 0x1") == places(
-      "1 of 3\nboot 0 4 region+0\ntrips 0 4 region+4\ntrips 4 4 region+12\ncfg 0 4 region+16"
+      "20 bytes, scratch allowance 64 bytes",
+      "1 of 3\nboot 0 4 region+0\ntrips 0 4 region+4\ntrips 4 4 region+12\ncfg 0 4 region+16",
     )
   })
 }
@@ -292,6 +295,7 @@ fn with_long_copies(scene: fn()) {
     ("id_new", "region 10\nid 0 3\n"),
     ("full_old", "region 8\na 0 4\nb 4 4\n"),
     ("full_new", "region 8\nb 0 4\na 4 4\n"),
+    ("flag", "region 1\nflag 0 1\n"),
   ]
   with_files(files, scene)
 }
@@ -378,10 +382,31 @@ test "a limit that no copy passes changes only the first line" with scenarios {
 
 test "--locate counts each part as a step" with scenarios {
   with_long_copies(() => {
-    expect run_command("log_old log_new --resumable --max-copy 4 --locate 2")
-      == places("2 of 3\nlog 0 8 region+12\nlog 8 2 region+8")
+    expect run_command("log_old log_new --resumable --max-copy 4 --locate 2") == places(
+      "24 bytes, scratch allowance 0 bytes, copy limit 4 bytes",
+      "2 of 3\nlog 0 8 region+12\nlog 8 2 region+8",
+    )
     expect run_command("log_old log_new --resumable --max-copy 4 --locate 4")
       == refusal(2, "--locate: `4` is too large, since the program has 3 steps")
+  })
+}
+
+test "the places say which region, allowance and limit they're for" with scenarios {
+  with_long_copies(() => {
+    expect run_command("log_old log_new --resumable --locate 1")
+      == places("24 bytes, scratch allowance 0 bytes", "1 of 1\nlog 0 10 region+12")
+    expect run_command("log_old log_new --resumable --max-copy 4 --locate 1") == places(
+      "24 bytes, scratch allowance 0 bytes, copy limit 4 bytes",
+      "1 of 3\nlog 0 4 region+12\nlog 4 6 region+4",
+    )
+    expect run_command("id_old id_new --scratch 0x1 --resumable --max-copy 0x1 --locate 0")
+      == places("10 bytes, scratch allowance 1 byte, copy limit 1 byte", "0 of 3\nid 0 3 region+7")
+    expect run_command("flag flag --scratch 4096 --resumable --locate 0")
+      == places("1 byte, scratch allowance 4096 bytes", "0 of 0\nflag 0 1 region+0")
+    expect run_command("log_old log_new --resumable --locate 2")
+      == refusal(2, "--locate: `2` is too large, since the program has 1 step")
+    expect run_command("full_old full_new --resumable --locate 0")
+      == refusal(1, "the region is full, so this needs --scratch of 1 byte or more")
   })
 }
 

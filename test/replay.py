@@ -90,8 +90,8 @@ def replay_with_cuts(old, new, scratch, limit=None):
         if count == dumped_at:
             found = {name: bytearray() for name in targets}
             places = plan(old, new, scratch, *options, "--locate", str(count))
-            assert places[0] == f"# steps finished: {count} of {len(steps)}"
-            for name, offset, length, address in map(str.split, places[1:-1]):
+            assert places[:2] == [lines[0], f"# steps finished: {count} of {len(steps)}"]
+            for name, offset, length, address in map(str.split, places[2:-1]):
                 space, place = span(address, length)
                 assert int(offset) == len(found[name])
                 found[name] += memory[space][place]
