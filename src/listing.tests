@@ -1,4 +1,5 @@
 import ./layout
+import ./locator
 import ./planner
 import ./program { Direction, Kind }
 import ./samples { drawn, random_migration, with_limit }
@@ -117,4 +118,29 @@ test "a long listing loses nothing between its parts" {
   before = layout.parse("region 2000\na 0 1000\nb 1000 1000")
   after = layout.parse("region 2000\nb 0 1000\na 1000 1000")
   expect_to_read_back(Migration(before, after, 1))
+}
+
+fn places(migration: Migration, count: Size) -> Text {
+  var bytes = List<u8>()
+  located = locator.locate(verifier.verify(migration, planner.plan(migration)), count)
+  write_places(located, part => bytes.extend(part))
+  bytes.into_text() else panic("places are text")
+}
+
+test "the places begin with the listing's first line, which gives every option's value" (
+  seed: Int,
+) {
+  unlimited = random_migration(seed, resumable: true)
+  limit = each(0, 1, 3, 1000)
+  migration = if limit == 0 { unlimited } else { with_limit(unlimited, limit) }
+  total = (planner.plan(migration) catch _ { return }).size
+  count = seed.floor_mod(total + 1)
+  text = places(migration, count)
+  lines = text.lines()
+  expect lines[0] == listing(migration).lines()[0]
+  expect lines[1] == "# steps finished: {count} of {total}"
+
+  var values: List<Int> = [migration.region_size, migration.scratch_size]
+  if limit > 0 { values.push(limit) }
+  expect lines[0].words().filter_map(word => word.to_int()) == values
 }
