@@ -26,6 +26,7 @@
 13. With `--max-copy`, no step copies more than the limit.
 14. A move that can be planned without a copy limit can be planned with any limit, given the memory
     to hold its steps.
+15. The places of `--locate` always give the region, allowance and copy limit that they're for.
 
 ## Other rules
 - If no blocks obstruct each other in a cycle, each block that moves takes exactly one copy. With

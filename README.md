@@ -137,6 +137,7 @@ place of the listing:
 
     tmp/main examples/old.layout examples/new.layout --scratch 1024 --resumable --locate 6
 
+    # region 4096 bytes, scratch allowance 1024 bytes
     # steps finished: 6 of 12
     boot 0 256 region+0
     config 0 256 scratch+256
@@ -154,6 +155,10 @@ other number, and runs from 0 to the number of steps.
 **`--locate` needs the layouts, the allowance, any `--max-copy` and the version of relayout that made
 the program.** It plans the program again, and never sees the dump. With anything else it can print
 wrong places, and still call them verified. So keep all of those with each program that you ship.
+
+The places begin with the first line of the listing that they're for. **Compare that line, and the
+number of steps, with the listing that was shipped.** If either differs, the places are for another
+program, so don't use them. A match doesn't prove that the layouts or the version are the same.
 
 ## Limiting the length of a copy
 
@@ -256,7 +261,7 @@ these are only tested:
 - how a copy limit cuts copies into parts, and that it changes nothing else, apart from how a
   sliding block is parked in a resumable program,
 - that `--locate` finds places that pass the check, that each is where its bytes were last copied
-  to, and that pieces which follow on are joined,
+  to, that pieces which follow on are joined, and that they begin with the listing's first line,
 - that the printed text says what was verified, and that its cost and parked bytes add up, and
 - the command line and the exit codes.
 

@@ -7,11 +7,16 @@ import ./verifier { Verified }
 
 fn count_of_bytes(count: Int) -> Text { "{count} {if count == 1 { "byte" } else { "bytes" }}" }
 
-fn add_header(edit out: Text, migration: Migration) {
+// A listing and its places begin with the same line, so that a reader can tell that they match.
+fn add_first_line(edit out: Text, migration: Migration) {
   region = count_of_bytes(migration.region_size)
   out.add("# region {region}, scratch allowance {count_of_bytes(migration.scratch_size)}")
   if migration.copy_limit is some(limit) { out.add(", copy limit {count_of_bytes(limit)}") }
   out.push('\n')
+}
+
+fn add_header(edit out: Text, migration: Migration) {
+  add_first_line(edit out, migration)
   for index, move in migration.moves {
     if move.is_in_place() {
       out.add("# {move.name} stays at {move.to}\n")
@@ -108,7 +113,9 @@ pub fn write<E>(verified: Verified, emit: fn([u8]) fails E) {
 
 pub fn write_places<E>(located: Located, emit: fn([u8]) fails E) {
   migration = located.verified.migration
-  var out = "# steps finished: {located.count} of {located.verified.steps.size}\n"
+  var out = ""
+  add_first_line(edit out, migration)
+  out.add("# steps finished: {located.count} of {located.verified.steps.size}\n")
   for index, move in migration.moves {
     for place in located.places[index] {
       out.add("{move.name} {place.offset} {place.size} ")
