@@ -371,6 +371,12 @@ test "1 MB slides by 4 bytes through 4 KB of scratch in 512 steps" {
   expect outline(Migration(high, low, 4096, is_resumable: true)).size == 512
 }
 
+test "a block slides through 64 KB that's free, though not in both layouts" {
+  before = layout.parse("region 2162692\nb 0 1048576\na 1114112 1048576")
+  after = layout.parse("region 2162692\nb 65536 1048576\na 1114116 1048576")
+  expect outline(Migration(before, after, 0, is_resumable: true)).size <= 100
+}
+
 test "the order of a layout's lines doesn't change the program" (seed: Int) {
   resumable = each(false, true)
   migration = random_migration(seed, resumable)
