@@ -145,7 +145,22 @@ pub fn free_in_both(migration: Migration) -> List<Bool> {
   })
 }
 
-// Returns the allowance or the widest stretch that's free in both layouts, whichever is larger.
+// Says whether the blocks could be moved whole, each after all that obstruct it.
+pub fn has_an_order(migration: Migration) -> Bool {
+  var left = migration.moves
+  while left.find_where(move => {
+    left.all(other => {
+      other == move or other.from >= move.to + move.size or move.to >= other.from + other.size
+    })
+  }) is some(next) {
+    _ = left.remove(next)
+  }
+
+  left.is_empty()
+}
+
+// Returns the allowance or the widest stretch that's free in both layouts, whichever is larger. If
+// no blocks obstruct each other in a cycle, it's at least a quarter of the region's free bytes.
 pub fn room(migration: Migration) -> Int {
   taken = migration.moves.flat_map(move => [(move.from, move.size), (move.to, move.size)])
   var widest: Int = migration.scratch_size
@@ -154,7 +169,8 @@ pub fn room(migration: Migration) -> Int {
     widest = max(widest, (later.map(block => block.0).min() else migration.region_size) - start)
   }
 
-  widest
+  free = migration.region_size - migration.moves.sum(move => move.size)
+  if has_an_order(migration) { max(widest, free.ceil_div(4)) } else { widest }
 }
 
 // Returns, for each address, whether it holds no needed byte after the steps.

@@ -3,8 +3,8 @@ import ./layout
 import ./model
 import ./program
 import ./samples {
-  awkward_migration, drawn, ordinary_migration, random_migration, sliding_migration, with_limit,
-  with_room_of_either_kind,
+  acyclic_migration, awkward_migration, drawn, ordinary_migration, random_migration,
+  sliding_migration, with_limit, with_room_of_either_kind,
 }
 import ./verifier
 
@@ -273,6 +273,14 @@ test "a resumable program is short, with room of either kind" (seed: Int) {
   expect_a_short_resumable_plan(with_room_of_either_kind(sliding_migration(seed), seed))
 }
 
+test "with no cycle, a resumable program is short wherever the free bytes lie" (seed: Int) {
+  migration = acyclic_migration(seed)
+  expect model.has_an_order(migration)
+  expect_a_short_resumable_plan(migration)
+  expect_little_wear(migration)
+  expect_a_short_plan_with_a_limit(migration, seed)
+}
+
 test "a resumable program keeps blocks aligned, whatever room it holds back" {
   (before, after) = (magnified("aaaaabbbbbbbbbcccccc"), magnified("ccccccbbbbbbbbbaaaaa"))
   steps = plan(drawn(before, after, 8 * each(1..12), resumable: true))
@@ -293,26 +301,12 @@ test "a large block can slide while a cycle's bytes are parked" {
   )
 }
 
-// Says whether the blocks could be moved whole, each after all that obstruct it.
-fn has_an_order(migration: Migration) -> Bool {
-  var left = migration.moves
-  while left.find_where(move => {
-    left.all(other => {
-      other == move or other.from >= move.to + move.size or move.to >= other.from + other.size
-    })
-  }) is some(next) {
-    _ = left.remove(next)
-  }
-
-  left.is_empty()
-}
-
 test "if no blocks obstruct each other in a cycle, each takes one copy" {
   pictures = arrangements(["a", "bb", "cccc", ".", ".", "."])
   for before in pictures {
     for after in pictures {
       migration = drawn(before, after)
-      if has_an_order(migration) {
+      if model.has_an_order(migration) {
         expect plan(migration).size == migration.moves.count(move => move.from != move.to)
       }
     }
@@ -339,7 +333,7 @@ test "with no cycle, a block takes its size ÷ its distance in steps, less one f
   for before in pictures {
     for after in pictures {
       migration = drawn(before, after, scratch, resumable: true)
-      if has_an_order(migration) { expect_little_wear(migration) }
+      if model.has_an_order(migration) { expect_little_wear(migration) }
     }
   }
 }
@@ -347,7 +341,7 @@ test "with no cycle, a block takes its size ÷ its distance in steps, less one f
 test "random blocks with no cycle are parked only if that saves steps" (seed: Int) {
   for round in 0..10 {
     migration = random_migration(seed *% 10 +% round, resumable: true)
-    if has_an_order(migration) { expect_little_wear(migration) }
+    if model.has_an_order(migration) { expect_little_wear(migration) }
   }
 }
 
@@ -477,7 +471,7 @@ fn direct_steps(move: Move, size: Int, limit: Int) -> Int {
 test "with a limit and no cycle, a block is still parked only if that saves steps" (seed: Int) {
   for round in 0..10 {
     unlimited = random_migration(seed *% 10 +% round, resumable: true)
-    if not has_an_order(unlimited) { continue }
+    if not model.has_an_order(unlimited) { continue }
     for limit in 1..20 {
       steps = plan(with_limit(unlimited, limit))
       for index, move in unlimited.moves {

@@ -145,6 +145,36 @@ pub fn sliding_migration(seed: Int) -> Migration {
   Migration(before, packed(edit rng, sizes, order, free), scratch)
 }
 
+// Returns up to 20 blocks with no cycle, for a resumable program with 1 KB or more free and little
+// or no scratch. Each run of blocks trades places with a gap beside it, so few bytes are free in
+// both layouts. Some gaps are a few bytes wide, and the others share what's left.
+pub fn acyclic_migration(seed: Int) -> Migration {
+  var rng = random.new(seed)
+  count = if rng.chance(0.5) { 20 } else { rng.between(2, 20) }
+  free = 1023 + of_any_length(edit rng, 1 << 14)
+  run_count = rng.between(2, count)
+  wide_count = rng.between(1, run_count - 1)
+  var gaps = split(edit rng, free, wide_count)
+  if rng.chance(0.5) { gaps.fill(free.ceil_div(wide_count)) }
+  while gaps.size < run_count { gaps.push(of_any_length(edit rng, 32)) }
+
+  var moves = List<Move>(), start = 0
+  for extra in split(edit rng, count - run_count, run_count) {
+    gap = gaps.remove(rng.below(gaps.size))
+    (was_below, now_below) = if rng.chance(0.5) { (gap, 0) } else { (0, gap) }
+    for _ in 0..=extra {
+      size = if rng.chance(0.3) { rng.between(1, 100 * free) } else { 1 + rng.below(3) * gap }
+      moves.push(Move { name: "b{moves.size}", from: start + was_below, to: start + now_below, size })
+      start += size
+    }
+
+    start += gap
+  }
+
+  (before, after) = layouts_of(moves, start)
+  Migration(before, after, rng.below(2) * of_any_length(edit rng, 256), is_resumable: true)
+}
+
 // Returns the old layout and the new one, with every block `shift` bytes higher.
 fn layouts_of(moves: [Move], region_size: Int, shift: Int = 0) -> (Layout, Layout) {
   var before = "region {region_size}\n", after = copy before
