@@ -21,7 +21,7 @@ pub type Holes {
   is_resumable: Bool,
   // In these four, an entry whose hole has since changed or been filled is skipped.
   whole: Deque<Span> = Deque(),
-  sliding: List<Span> = [],  // The newest is first to go, so a piece that has begun carries on.
+  sliding: List<Span> = [],
   best_first: Heap<Ranked> = Heap(),
   oldest_first: Deque<Span> = Deque(),
   ranked_count: Int = 0,

@@ -132,7 +132,7 @@ pub fn Parking.room_for(edit self, size: Int) -> Span {
   @best_room(size)
 }
 
-// Returns the best room of all. It has to be vacated before any more is asked for.
+// Returns the best room of all, for bytes that are unparked before anything else moves.
 pub fn Parking.room_to_slide(edit self, size: Int) -> Span {
   if @is_reserve_held {
     @vacate(@reserve)

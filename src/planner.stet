@@ -13,8 +13,8 @@
 // and take up just their own targets. All of the parking space is then free, and parking a stretch
 // opens a new hole.
 //
-// In a resumable program, a piece that overlaps its target is in its own way. It slides a part at a
-// time, and any piece that can go whole goes first.
+// In a resumable program, a piece that overlaps its target is in its own way. It waits for any
+// piece that can go whole, and then slides all the way, a part at a time.
 //
 // If there's a copy limit, the copies are cut into parts at the end. Only a slide looks at the
 // limit before that, since not all of its parks can be cut.
@@ -34,15 +34,19 @@ data Piece { target: Span, distance: Int, block: Size, is_parked: Bool = false }
 // rest.
 fn Piece.clearance(self) -> Int { min(@target.size(), @distance.abs()) }
 
-// Returns that part of the target. The piece's holes are all in it.
-fn Piece.front(self) -> Span {
-  start = if @distance > 0 { @target.end - @clearance() } else { @target.start }
-  Span { start, end: start + @clearance() }
+// Returns `size` bytes of the target, at the end that the piece moves toward.
+fn Piece.lead(self, size: Int) -> Span {
+  start = if @distance > 0 { @target.end - size } else { @target.start }
+  Span { start, end: start + size }
 }
 
-// For a piece that overlaps its target, returns where the `size` bytes beside its front begin.
-fn Piece.start_of_lead(self, size: Int) -> Int {
-  if @distance > 0 { @front().start - size } else { @front().end }
+// Returns the part of the target that has to be free. The piece's holes are all in it.
+fn Piece.front(self) -> Span { @lead(@clearance()) }
+
+// For a piece that overlaps its target, returns the part of its source that lies outside it.
+fn Piece.tail(self) -> Span {
+  start = if @distance > 0 { @target.start - @distance } else { @target.end }
+  Span { start, end: start + @clearance() }
 }
 
 type Planner {
@@ -115,34 +119,28 @@ fn Planner.refresh_holes(edit self, part: Span) {
   }
 }
 
+fn Planner.add_step(edit self, kind: Kind, from: Int, to: Span, block: Size) {
+  direction = safe_direction(from, to.start, to.size())
+  @steps.push(Step { kind, direction, from, to: to.start, size: to.size(), block })
+}
+
 // Takes `part` of a piece to its target, which fills the hole.
 fn Planner.fill(edit self, piece: Piece, hole: Span, part: Span) {
   @holes.remove(hole)
   from = part.start - piece.distance
-  size = part.size()
-  direction = safe_direction(from, part.start, size)
-  kind: Kind = if piece.is_parked { :unpark } else { :move }
-  @steps.push(Step { kind, direction, from, to: part.start, size, block: piece.block })
+  @add_step(if piece.is_parked { :unpark } else { :move }, from, part, piece.block)
   @cut(piece, part)
 
   // If the piece slid over itself, that part of its source isn't free. But no piece wants it now,
   // and since it's a target, nothing is parked there.
-  @vacate(Span { start: from, end: from + size })
+  @vacate(Span { start: from, end: from + part.size() })
 }
 
 // Parks the bytes at `from`, which are in this piece's way, in `room`.
 fn Planner.park(edit self, migration: Migration, piece: Piece, from: Int, room: Span) {
   size = room.size()
   @parking.occupy(room)
-  @steps.push(Step {
-    kind: :park,
-    direction: :forward,
-    from,
-    to: room.start,
-    size,
-    block: piece.block,
-  })
-
+  @add_step(:park, from, room, piece.block)
   for block in migration.sources_in(from, from + size) {
     move = migration.moves[block]
     distance = move.to - move.from
@@ -214,39 +212,64 @@ fn Planner.would_free_a_block(self, moves: [Move], leaving: Span) -> Bool {
   false
 }
 
-// Says whether a slide can park this many bytes in several parts. That still has to save steps. And
-// every block has to stay obstructed until the last part, which a slide's end doesn't always allow.
+// Says whether a slide can park the `size` bytes at `from` in several parts. That still has to save
+// steps. And every block has to stay obstructed until the last part, which a slide's end doesn't
+// always allow.
 fn Planner.can_park_in_parts(
   self,
   moves: [Move],
   piece: Piece,
+  from: Int,
   size: Int,
   limit: CopyLimit,
 ) -> Bool {
   part_count = size.ceil_div(limit)
   if 2 * part_count >= size.ceil_div(piece.clearance()) { return false }
-  from = piece.start_of_lead(size)
-  not @would_free_a_block(moves, Span { start: from, end: from + (part_count - 1) * limit })
+
+  // In a slide downward, these parts follow on from the bytes that have already gone.
+  start = if piece.distance > 0 { from } else { piece.front().end }
+  not @would_free_a_block(moves, Span { start, end: from + (part_count - 1) * limit })
 }
 
-// Moves the leading part of a piece that's in its own way, and whose front is free. A direct step
-// carries as many bytes as the piece's distance. Parking takes two steps, so it has to carry more
-// than twice that. It carries a multiple of that, or all that's left, so every park saves a step.
-// A park that can't go in parts is shortened to fit the copy limit.
-fn Planner.slide(edit self, migration: Migration, piece: Piece, front: Span) {
-  var room = @parking.room_to_slide(piece.target.size())
-  if room.size() < piece.target.size() { room.end -= room.size() % front.size() }
+// Returns where to park the leading bytes of what's left of a sliding piece, if that saves steps.
+// A direct step carries as many bytes as the piece's distance. Parking takes two steps, so it has
+// to carry more than twice that. It carries a multiple of that, or all that's left, so every park
+// saves a step. A park that can't go in parts is shortened to fit the copy limit.
+fn Planner.room_for_lead(edit self, migration: Migration, piece: Piece, rest: Piece) -> Span? {
+  stride = piece.clearance()
+  var room = @parking.room_to_slide(rest.target.size())
+  if room.size() < rest.target.size() { room.end -= room.size() % stride }
+  from = rest.lead(room.size()).start - piece.distance
   if migration.copy_limit is some(limit)
       and room.size() > limit
-      and not @can_park_in_parts(migration.moves, piece, room.size(), limit) {
-    room.end = room.start + limit - limit % front.size()
+      and not @can_park_in_parts(migration.moves, piece, from, room.size(), limit) {
+    room.end = room.start + limit - limit % stride
   }
 
-  if room.size() <= 2 * front.size() {
-    @fill(piece, front, front)
-  } else {
-    @park(migration, piece, piece.start_of_lead(room.size()), room)
+  if room.size() > 2 * stride { room } else { none }
+}
+
+// Moves a piece that's in its own way, and whose front is free, a part at a time. Nothing else
+// moves meanwhile, so the steps that it takes make no difference to the rest of the plan.
+fn Planner.slide(edit self, migration: Migration, piece: Piece) {
+  var rest = piece
+  while rest.target.size() > 0 {
+    room = @room_for_lead(migration, piece, rest)
+    part = rest.lead(room?.size() else rest.clearance())
+    from = part.start - piece.distance
+    if room is some(via) {
+      @add_step(:park, from, via, piece.block)
+      @add_step(:unpark, via.start, part, piece.block)
+    } else {
+      @add_step(:move, from, part, piece.block)
+    }
+
+    if piece.distance > 0 { rest.target.end = part.start } else { rest.target.start = part.end }
   }
+
+  @holes.remove(piece.front())
+  @cut(piece, piece.target)
+  @vacate(piece.tail())
 }
 
 // Fills every hole that there is, and those that this opens.
@@ -256,7 +279,7 @@ fn Planner.fill_holes(edit self, migration: Migration) {
     if hole.size() < piece.clearance() {
       if not @widen(migration, piece, hole) { @fill(piece, hole, hole) }
     } else if migration.is_resumable and hole.size() < piece.target.size() {
-      @slide(migration, piece, hole)
+      @slide(migration, piece)
     } else {
       @fill(piece, hole, piece.target)
     }

@@ -40,13 +40,13 @@ test "a sliding block is parked just when that saves steps" {
     .all(line => line.starts_with("move"))
 }
 
-test "a block goes as soon as a slide has cleared its way" {
+test "a slide is finished before the block that it makes way for goes" {
   expect outline(drawn("baaaaaa..c..", ".baaaaaa.c..", scratch: 3, resumable: true)) == [
     "park 4 12 3 forward",
     "unpark 12 5 3 forward",
     "park 1 12 3 forward",
-    "move 0 1 1 forward",
     "unpark 12 2 3 forward",
+    "move 0 1 1 forward",
   ]
 }
 
@@ -355,7 +355,7 @@ test "1 MB slides by 4 bytes through 4 KB that's free in both layouts in 512 ste
 test "the stretch that's free in both layouts is used while the widest gap is still full" {
   // The gap is where b starts, and b has to wait for a.
   expect outline(drawn("bbbbc...aaa.d...", "....cbbbbaaad...", resumable: true))
-    == ["park 8 13 3 forward", "move 0 5 4 forward", "unpark 13 9 3 forward"]
+    == ["park 8 13 3 forward", "unpark 13 9 3 forward", "move 0 5 4 forward"]
 }
 
 test "1 MB slides by 4 bytes through 4 KB of scratch in 512 steps" {
@@ -437,8 +437,8 @@ test "a slide parks one part at a time, if an early part would clear another blo
     "park 4 8 3 forward",
     "unpark 8 5 3 forward",
     "park 1 8 3 forward",
-    "move 0 1 1 forward",
     "unpark 8 2 3 forward",
+    "move 0 1 1 forward",
   ]
 }
 
@@ -459,7 +459,7 @@ test "a block isn't parked if the limit leaves no steps to save" {
 
 test "a slide parks one part, if that saves steps and two wouldn't" {
   expect outline(drawn("aaaa.", ".aaaa", scratch: 4, resumable: true, limit: 3))
-    == ["park 1 5 3 forward", "move 0 1 1 forward", "unpark 5 2 3 forward"]
+    == ["park 1 5 3 forward", "unpark 5 2 3 forward", "move 0 1 1 forward"]
 }
 
 // Returns the steps that these bytes of a block take, if they slide with no parking.
