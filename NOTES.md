@@ -1,9 +1,7 @@
 # Notes
 
 ## Open questions
-- Should `--max-copy` cut a sliding block's park even if parking then saves no steps? The ticket cuts
-  every long copy, but doesn't lift the rule that a block is parked only if that saves steps. That
-  rule is kept, since parking would wear the memory for nothing.
+None.
 
 ## Rules that must always hold
 1. No step overwrites the only copy of a byte that's still needed.
@@ -42,6 +40,8 @@
   Parking less would cost fewer bytes, but could take a step for every byte.
 - Bytes are parked in what's free of the new layout's widest gap, unless scratch would hold more of
   them. With `--resumable`, the widest stretch that's free in both layouts comes between those two.
+- A sliding block is parked in the widest stretch that's free at the time, even on another block's
+  target, if that would hold more than any of those. Nothing else moves until its slide is over.
 - With `--resumable`, up to half of the room is kept from cycles if a block would slide faster
   through it. So a cycle can take more steps, or use scratch while part of the region is free.
   A copy limit doesn't change what's kept.

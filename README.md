@@ -117,8 +117,10 @@ slides by its distance in each step, or is parked and unparked a part at a time.
 memory. So if no blocks obstruct each other in a cycle, a block takes at most its size ÷ its
 distance in steps, rounded up, and is parked only if that saves steps.
 
-*Room* is the allowance or the widest stretch that's free in both layouts, whichever is larger. With
-up to 20 blocks and room of 256 bytes or more, a resumable program has at most
+*Room* is the allowance or the widest stretch that's free in both layouts, whichever is larger. If no
+blocks obstruct each other in a cycle, it's at least a quarter of the region's free bytes, wherever
+they lie, since a sliding block can be parked in any bytes that are free at the time. With up to 20
+blocks and room of 256 bytes or more, a resumable program has at most
 
     20 × (blocks that move + bytes that move ÷ room)
 
@@ -257,7 +259,7 @@ these are only tested:
   more, that a block takes one copy if there's no cycle, and that aligned blocks move in aligned
   steps,
 - for a resumable program, a block's steps and parks if there's no cycle, and its use of the stretch
-  that's free in both layouts,
+  that's free in both layouts, and of bytes that are free only for a while,
 - how a copy limit cuts copies into parts, and that it changes nothing else, apart from how a
   sliding block is parked in a resumable program,
 - that `--locate` finds places that pass the check, that each is where its bytes were last copied

@@ -1,6 +1,8 @@
 // Where bytes can be parked: in scratch, and in the new layout's widest gap as its old bytes leave.
 // A resumable program can also use the widest stretch that's free in both layouts. No block has its
 // target in any of them, so parked bytes are never in the way and never move twice.
+//
+// A slide's bytes are unparked at once, so they can also go anywhere else that's free at the time.
 import ./migration { Migration, Move, is_target }
 import ./spans { Span, SpanSet, gaps, is_in_any, source_of, target_of }
 
@@ -19,6 +21,15 @@ fn Space.vacate(edit self, freed: Span) {
   if inside.size() > 0 { @widest_first.push(@free.add(inside, @bounds), is_wider) }
 }
 
+// Takes some room that's free, if it's in this space.
+fn Space.occupy(edit self, room: Span) {
+  if not @bounds.has(room.start) { return }
+  free = @free.last_before(room.start + 1) else panic("room is part of a free stretch")
+  _ = @free.remove(free.start)
+  @vacate(Span { start: free.start, end: room.start })
+  @vacate(Span { start: room.end, end: free.end })
+}
+
 // Returns the widest stretch that's free, which may be empty.
 fn Space.widest(edit self) -> Span {
   while @widest_first.peek() is some(entry) {
@@ -33,6 +44,7 @@ pub type Parking {
   gap: Space,
   stretch: Space = Space { bounds: nowhere },  // It's nowhere if the gap includes it.
   scratch: Space,
+  anywhere: Space = Space { bounds: nowhere },  // The whole region, in a resumable program.
   // A cycle's bytes can stay parked for a long time. If they took all of the room, a piece that had
   // to slide meanwhile would go a few bytes at a time. So this part is kept from them.
   reserve: Span = nowhere,
@@ -96,6 +108,7 @@ pub fn Parking.new(migration: Migration) -> Parking {
     if not widest_gap.has(stretch.start) { parking.stretch.bounds = stretch }
     room = if stretch.size() >= scratch.size() { stretch } else { scratch }
     parking.reserve = reserve_in(room, migration.moves)
+    parking.anywhere.bounds = Span { start: 0, end: region_size }
   }
 
   parking.scratch.vacate(scratch)
@@ -110,16 +123,31 @@ pub fn Parking.vacate(edit self, freed: Span) {
   @gap.vacate(freed)
   @stretch.vacate(freed)
   @scratch.vacate(freed)
+  @anywhere.vacate(freed)
+}
+
+// Notes that these addresses, which were free, have been taken.
+pub fn Parking.occupy(edit self, taken: Span) {
+  @gap.occupy(taken)
+  @stretch.occupy(taken)
+  @scratch.occupy(taken)
+  @anywhere.occupy(taken)
+}
+
+// Returns the first `size` bytes of `other`, or all of it, if that's more than `room` holds.
+fn roomier(room: Span, other: Span, size: Int) -> Span {
+  held = min(size, other.size())
+  if held > room.size() { Span { start: other.start, end: other.start + held } } else { room }
 }
 
 // Returns room for `size` bytes, or for as many as there can be. It spares scratch if it can.
 fn Parking.best_room(edit self, size: Int) -> Span {
-  var free = @gap.widest()
-  for other in [@stretch.widest(), @scratch.widest()] {
-    if free.size() < min(size, other.size()) { free = other }
+  var room = nowhere
+  for other in [@gap.widest(), @stretch.widest(), @scratch.widest()] {
+    room = roomier(room, other, size)
   }
 
-  Span { start: free.start, end: free.start + min(size, free.size()) }
+  room
 }
 
 // Returns the best room outside the reserve.
@@ -139,21 +167,5 @@ pub fn Parking.room_to_slide(edit self, size: Int) -> Span {
     @is_reserve_held = false
   }
 
-  @best_room(size)
-}
-
-// Takes some room that's free.
-pub fn Parking.occupy(edit self, room: Span) {
-  edit space = if @gap.bounds.has(room.start) {
-    @gap
-  } else if @stretch.bounds.has(room.start) {
-    @stretch
-  } else {
-    @scratch
-  }
-
-  free = space.free.last_before(room.start + 1) else panic("room is part of a free stretch")
-  _ = space.free.remove(free.start)
-  space.vacate(Span { start: free.start, end: room.start })
-  space.vacate(Span { start: room.end, end: free.end })
+  roomier(@best_room(size), @anywhere.widest(), size)
 }

@@ -100,6 +100,10 @@ fn Planner.cut(edit self, piece: Piece, part: Span) {
 // Notes that these addresses have become free.
 fn Planner.vacate(edit self, freed: Span) {
   @parking.vacate(freed)
+  @add_holes(freed)
+}
+
+fn Planner.add_holes(edit self, freed: Span) {
   var at = freed.start
   while at < freed.end and @piece_from(at) is some(piece) and piece.target.start < freed.end {
     start = max(at, piece.target.start)
@@ -114,7 +118,7 @@ fn Planner.refresh_holes(edit self, part: Span) {
   var below = part.end + 1
   while @holes.open.last_before(below) is some(hole) and part.start <= hole.end {
     @holes.remove(hole)
-    @vacate(hole)
+    @add_holes(hole)
     below = hole.start
   }
 }
@@ -127,12 +131,13 @@ fn Planner.add_step(edit self, kind: Kind, from: Int, to: Span, block: Size) {
 // Takes `part` of a piece to its target, which fills the hole.
 fn Planner.fill(edit self, piece: Piece, hole: Span, part: Span) {
   @holes.remove(hole)
+  @parking.occupy(hole)
   from = part.start - piece.distance
   @add_step(if piece.is_parked { :unpark } else { :move }, from, part, piece.block)
   @cut(piece, part)
 
   // If the piece slid over itself, that part of its source isn't free. But no piece wants it now,
-  // and since it's a target, nothing is parked there.
+  // and a program that has such copies never parks on a target.
   @vacate(Span { start: from, end: from + part.size() })
 }
 
@@ -252,6 +257,7 @@ fn Planner.room_for_lead(edit self, migration: Migration, piece: Piece, rest: Pi
 // Moves a piece that's in its own way, and whose front is free, a part at a time. Nothing else
 // moves meanwhile, so the steps that it takes make no difference to the rest of the plan.
 fn Planner.slide(edit self, migration: Migration, piece: Piece) {
+  @parking.occupy(piece.front())  // The bytes are going there, so they can't be parked there.
   var rest = piece
   while rest.target.size() > 0 {
     room = @room_for_lead(migration, piece, rest)

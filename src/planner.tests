@@ -142,19 +142,25 @@ test "a large block that has to slide a few bytes isn't moved a few bytes at a t
 expect plan(drawn("ab", "ba")) fails Impossible {}
 
 // A park goes in a widest gap, unless it's more than the room that's free there. A resumable
-// program may also use what's free in both layouts, and keep the top half of that for slides.
+// program may also use what's free in both layouts, and keep the top half of that for slides. A
+// slide may go anywhere that's free, if that's wider than what's free of the gap and of scratch.
 fn expect_to_park_in_the_best_place(migration: Migration, earlier: [Step], park: Step) {
   sizes = model.gap_sizes(migration)
   widest = sizes.max() else 0
   starts = List.filled_by(sizes.size, at => Int(at)).filter(at => sizes[at] == widest)
+  var is_free = model.free_bytes(migration, earlier)
+  move = migration.moves[park.block]
+  is_slide = migration.is_resumable and move.from <= park.from < move.from + move.size
   if park.to < migration.region_size {
+    room = is_free[park.to..migration.region_size].find(false) else migration.region_size - park.to
     expect starts.any(start => start <= park.to and park.to + park.size <= start + widest)
       or (migration.is_resumable
         and model.free_in_both(migration)[park.to..park.to + park.size].all(free => free))
+      or (is_slide
+        and model.longest_run(is_free[migration.region_size..]) < room
+        and starts.any(start => model.longest_run(is_free[start..start + widest]) < room))
   } else {
-    var is_free = model.free_bytes(migration, earlier)
-    move = migration.moves[park.block]
-    if migration.is_resumable and not (move.from <= park.from < move.from + move.size) {
+    if migration.is_resumable and not is_slide {
       in_both = model.free_in_both(migration)
       size = model.longest_run(in_both)
       end = List.filled_by(in_both.size + 1, at => model.longest_run(in_both[..at])).find(size)
@@ -206,7 +212,8 @@ fn arrangements(parts: [Str]) -> List<Text> {
 }
 
 test "every rearrangement of a few small blocks keeps every rule" {
-  parts = each("a bb ccc dddd", "a bb ccc . .", "aa bb ccccc .").words().list()
+  parts =
+    each("a bb ccc dddd", "a bb ccc . .", "aa bb ccccc .", "aaaaaaa bbbbb . ....").words().list()
   scratch = each(0, 1, 2, 4)
   resumable = each(false, true)
   pictures = arrangements(parts)
@@ -365,6 +372,16 @@ test "1 MB slides by 4 bytes through 4 KB of scratch in 512 steps" {
   expect outline(Migration(high, low, 4096, is_resumable: true)).size == 512
 }
 
+test "a slide parks on another block's target, and leaves it before that block goes" {
+  expect outline(drawn("bbbb...aaa.", "...bbbb.aaa", resumable: true))
+    == ["park 7 4 3 forward", "unpark 4 8 3 forward", "move 1 4 3 forward", "move 0 3 1 forward"]
+}
+
+test "a slide doesn't park where its own bytes are going" {
+  expect outline(drawn("aaaaaaaa......", "..aaaaaaaa....", resumable: true))
+    .all(line => line.starts_with("move"))
+}
+
 test "a block slides through 64 KB that's free, though not in both layouts" {
   before = layout.parse("region 2162692\nb 0 1048576\na 1114112 1048576")
   after = layout.parse("region 2162692\nb 65536 1048576\na 1114116 1048576")
@@ -389,7 +406,7 @@ test "the order of a layout's lines doesn't change the program" (seed: Int) {
 fn magnified(picture: Str) -> Text { picture.char_list().map(c => "{c}".repeat(8)).join("") }
 
 test "blocks that are aligned move in aligned steps" {
-  pictures = arrangements(["a", "bb", "ccccc", "."])
+  pictures = arrangements(each("a bb ccccc .", "aaaaaaa bbbbb . ....").words().list())
   scratch = each(0, 16, 24, 56)
   resumable = each(false, true)
   for before in pictures {
@@ -521,7 +538,7 @@ fn expect_good_plans_with_any_limit(unlimited: Migration) {
 }
 
 test "with any limit, a few small blocks keep every rule" {
-  pictures = arrangements(["a", "bbb", "cccccccc", "."])
+  pictures = arrangements(each("a bbb cccccccc .", "aaaaaaa bbbbbbbbb . .......").words().list())
   scratch = each(0, 2, 7, 8)
   resumable = each(false, true)
   for before in pictures {

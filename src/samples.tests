@@ -164,7 +164,13 @@ pub fn acyclic_migration(seed: Int) -> Migration {
     (was_below, now_below) = if rng.chance(0.5) { (gap, 0) } else { (0, gap) }
     for _ in 0..=extra {
       size = if rng.chance(0.3) { rng.between(1, 100 * free) } else { 1 + rng.below(3) * gap }
-      moves.push(Move { name: "b{moves.size}", from: start + was_below, to: start + now_below, size })
+      moves.push(Move {
+        name: "b{moves.size}",
+        from: start + was_below,
+        to: start + now_below,
+        size,
+      })
+
       start += size
     }
 

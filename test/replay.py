@@ -144,6 +144,11 @@ log, gap, stretch = ("log", 2**20), (None, 4), (None, 4096)
 assert replay_with_cuts([log, gap], [gap, log], 4096) <= 600
 assert replay_with_cuts([log, gap, stretch], [gap, log, stretch], 0) <= 600
 
+# With no room of either kind, a block slides through another's target before that one goes.
+wide, other = (None, 65536), ("other", 2**20)
+assert replay_with_cuts([other, wide, log, gap], [wide, other, gap, log], 0) <= 100
+assert replay_with_cuts([other, wide, log, gap], [wide, other, gap, log], 0, 4096) <= 800
+
 # Their limit on steps, with the most blocks and the least room that it's promised for.
 for scratch, stretch in ((256, []), (0, [(None, 256)])):
     old = blocks(20, 500_000) + [(None, 3)]
