@@ -3,8 +3,8 @@ import ./layout
 import ./model
 import ./program
 import ./samples {
-  acyclic_migration, awkward_migration, drawn, ordinary_migration, random_migration,
-  sliding_migration, with_limit, with_room_of_either_kind,
+  acyclic_migration, awkward_migration, drawn, filled_with, gathering, ordinary_migration,
+  random_migration, sliding_migration, with_limit, with_room_of_either_kind,
 }
 import ./verifier
 
@@ -265,6 +265,22 @@ test "ordinary layouts take few steps, and cost within 10% of the bytes that mov
     cost = short_plan(migration).sum(step => step.size)
     expect cost * 10 <= bytes_that_move(migration) * 11
   }
+}
+
+test "records and checksums that are gathered in front of a log keep to the figure" {
+  (was, now) = gathering(8, 512, 4, 1 << 20)
+  (before, after) = (filled_with(was), filled_with(now))
+  expect outline(Migration(before, after, 4096)).size <= 2810
+  expect outline(Migration(before, after, 4096, copy_limit: 4096)).size <= 3593
+}
+
+test "they keep to the resumable figure, though room is held back for a small slide" {
+  var (was, now) = gathering(7, 512, 4, 1 << 20)
+  was.extend([("id", 64), ("tag", 4)])
+  now.extend([("tag", 4), ("id", 64)])
+  (before, after) = (filled_with(was), filled_with(now))
+  expect outline(Migration(before, after, 7168, is_resumable: true)).size <= 3375
+  expect outline(Migration(before, after, 7168, is_resumable: true, copy_limit: 65536)).size <= 3424
 }
 
 // Expects at most 20 × (blocks that move + bytes that move ÷ room) steps.

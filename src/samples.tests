@@ -77,6 +77,37 @@ fn packed(edit rng: random.Rng, sizes: [Int], order: [Int], free: Int) -> Layout
   layout.parse(text)
 }
 
+// Returns the blocks in this order, packed from offset 0, in a region that they fill.
+pub fn filled_with(blocks: [(Text, Int)]) -> Layout {
+  var text = "region {blocks.sum(block => block.1)}\n", offset = 0
+  for (name, size) in blocks {
+    text.add("{name} {offset} {size}\n")
+    offset += size
+  }
+
+  layout.parse(text)
+}
+
+// Returns the blocks of two layouts. In the first, each record is followed by its checksum. The
+// second gathers them in front of the log, which shifts by a little more than their size.
+pub fn gathering(
+  count: Int,
+  record_size: Int,
+  checksum_size: Int,
+  log_size: Int,
+) -> (List<(Text, Int)>, List<(Text, Int)>) {
+  records = List<(Text, Int)>.filled_by(count, i => ("r{i + 1}", record_size))
+  checksums = List<(Text, Int)>.filled_by(count, i => ("c{i + 1}", checksum_size))
+  size = count * record_size
+  var before: List<(Text, Int)> = [("trips", 2 * size), ("log", log_size)]
+  for i in 0..count { before.extend([records[i], checksums[i]]) }
+  before.extend([("cfg", size), ("gps", size)])
+  var after: List<(Text, Int)> = [("cfg", size)]
+  after.extend(records + checksums)
+  after.extend([("gps", size), ("log", log_size), ("trips", 2 * size)])
+  (before, after)
+}
+
 // Returns 20 shuffled blocks in 1 MB, with 256 bytes free and 4 KB of scratch.
 pub fn ordinary_migration(seed: Int) -> Migration {
   var rng = random.new(seed), order = List.filled_by(20, i => Int(i))
