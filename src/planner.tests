@@ -3,8 +3,8 @@ import ./layout
 import ./model
 import ./program
 import ./samples {
-  acyclic_migration, awkward_migration, drawn, filled_with, gathering, ordinary_migration,
-  random_migration, sliding_migration, with_limit, with_room_of_either_kind,
+  acyclic_migration, awkward_migration, drawn, filled_with, gathering, gathering_migration,
+  ordinary_migration, random_migration, sliding_migration, with_limit, with_room_of_either_kind,
 }
 import ./verifier
 
@@ -294,6 +294,15 @@ fn expect_a_short_resumable_plan(migration: Migration) {
 test "a resumable program is short, with room of either kind" (seed: Int) {
   expect_a_short_resumable_plan(with_room_of_either_kind(awkward_migration(seed), seed))
   expect_a_short_resumable_plan(with_room_of_either_kind(sliding_migration(seed), seed))
+}
+
+test "a program is short, though a run of small blocks splits its holes" (seed: Int) {
+  for round in 0..5 {
+    _ = short_plan(gathering_migration(seed *% 5 +% round))
+    resumable = gathering_migration(seed *% 5 +% round, resumable: true)
+    expect_a_short_resumable_plan(resumable)
+    expect_a_short_resumable_plan(with_room_of_either_kind(resumable, seed))
+  }
 }
 
 test "with no cycle, a resumable program is short wherever the free bytes lie" (seed: Int) {
@@ -601,4 +610,7 @@ test "a limit adds steps in proportion to the bytes that move" (seed: Int) {
   expect_a_short_plan_with_a_limit(awkward_migration(seed), seed)
   expect_a_short_plan_with_a_limit(with_room_of_either_kind(awkward_migration(seed), seed), seed)
   expect_a_short_plan_with_a_limit(with_room_of_either_kind(sliding_migration(seed), seed), seed)
+  for resumable in [false, true] {
+    expect_a_short_plan_with_a_limit(gathering_migration(seed, resumable), seed)
+  }
 }

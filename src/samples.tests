@@ -176,6 +176,36 @@ pub fn sliding_migration(seed: Int) -> Migration {
   Migration(before, packed(edit rng, sizes, order, free), scratch)
 }
 
+// Returns up to 20 blocks that are gathered in front of a log, or spread out again, in either
+// direction. The records often take about all of the allowance, or the half that a small slide
+// leaves, so one park's hole is split at each of them. Every size is a multiple of `unit`.
+pub fn gathering_migration(seed: Int, resumable: Bool = false, unit: Int = 1) -> Migration {
+  var rng = random.new(seed)
+  has_slide = resumable and rng.chance(0.8)
+  count = (if has_slide { 7 } else { 8 }) - rng.below(2) * rng.below(3)
+  record_size = 63 + of_any_length(edit rng, 4096)
+  fit = count * record_size * (if has_slide { 2 } else { 1 })
+  scratch = match rng.below(4) {
+    0 => rng.between(256, 4 * fit)
+    1 => fit
+    else => fit - rng.below(record_size)
+  }
+
+  log_size = rng.between(20 * scratch, 300 * scratch)
+  var (was, now) = gathering(count, record_size, of_any_length(edit rng, 32), log_size)
+  if has_slide {
+    was.extend([("id", 64), ("tag", 4)])
+    now.extend([("tag", 4), ("id", 64)])
+  }
+
+  if rng.chance(0.2) { now.swap(rng.below(now.size), rng.below(now.size)) }
+  if rng.chance(0.2) { swap(edit was, edit now) }
+  if rng.chance(0.2) { (was, now) = (was.reversed(), now.reversed()) }
+  before = filled_with(was.map(((name, size)) => (name, size * unit)))
+  after = filled_with(now.map(((name, size)) => (name, size * unit)))
+  Migration(before, after, scratch * unit, resumable)
+}
+
 // Returns up to 20 blocks with no cycle, for a resumable program with 1 KB or more free and little
 // or no scratch. Each run of blocks trades places with a gap beside it, so few bytes are free in
 // both layouts. Some gaps are a few bytes wide, and the others share what's left.
