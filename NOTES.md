@@ -25,6 +25,7 @@ None.
 14. A move that can be planned without a copy limit can be planned with any limit, given the memory
     to hold its steps.
 15. The places of `--locate` always give the region, allowance and copy limit that they're for.
+16. A program keeps to the figure for steps that applies to it, as README.md gives them.
 
 ## Other rules
 - If no blocks obstruct each other in a cycle, each block that moves takes exactly one copy. With
@@ -38,6 +39,9 @@ None.
 - When no block can move whole, a free stretch of a target is widened by parking the bytes beside
   it, if there's room for all of them or for enough to double it. Otherwise it's filled as it is.
   Parking less would cost fewer bytes, but could take a step for every byte.
+- If a program would pass its figure for steps, it's planned again with no stretch widened past a
+  half, a third or a quarter of the room, and the shortest is kept. The copy limit has no say in
+  that. So more scratch can give a longer program, and a program may leave some of it unused.
 - Bytes are parked in what's free of the new layout's widest gap, unless scratch would hold more of
   them. With `--resumable`, the widest stretch that's free in both layouts comes between those two.
 - A sliding block is parked in the widest stretch that's free at the time, even on another block's

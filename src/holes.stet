@@ -19,6 +19,7 @@ fn goes_before(a: Ranked, b: Ranked) -> Bool { (-a.worth, a.number) < (-b.worth,
 pub type Holes {
   pub readonly open: SpanSet = SpanSet(),  // Each is in one piece.
   is_resumable: Bool,
+  takes_oldest: Bool,  // If not, every turn goes to the best hole.
   // In these four, an entry whose hole has since changed or been filled is skipped.
   whole: Deque<Span> = Deque(),
   sliding: List<Span> = [],
@@ -28,7 +29,9 @@ pub type Holes {
   turn: Int = 0,
 }
 
-pub fn Holes.new(is_resumable: Bool = false) -> Holes { Holes { is_resumable } }
+pub fn Holes.new(is_resumable: Bool = false, takes_oldest: Bool = true) -> Holes {
+  Holes { is_resumable, takes_oldest }
+}
 
 // Adds bytes that have become free in a piece's target. It goes whole once `clearance` bytes are.
 pub fn Holes.add(edit self, freed: Span, target: Span, clearance: Int) {
@@ -64,9 +67,14 @@ pub fn Holes.next(edit self) -> Span? {
   }
 
   @turn = (@turn + 1) % turns_per_round
+  is_for_oldest = @takes_oldest and @turn == 0
   loop {
-    hole =
-      try (if @turn == 0 { @oldest_first.pop_front() } else { @best_first.pop(goes_before)?.hole })
+    hole = try (if is_for_oldest {
+      @oldest_first.pop_front()
+    } else {
+      @best_first.pop(goes_before)?.hole
+    })
+
     if @open.has(hole) { return hole }
   }
 }

@@ -41,6 +41,8 @@ fn Space.widest(edit self) -> Span {
 }
 
 pub type Parking {
+  // The allowance, or in a resumable program the stretch that's free in both layouts if it's wider.
+  pub readonly room_size: Int,
   gap: Space,
   stretch: Space = Space { bounds: nowhere },  // It's nowhere if the gap includes it.
   scratch: Space,
@@ -102,11 +104,17 @@ pub fn Parking.new(migration: Migration) -> Parking {
 
   widest_gap = all_gaps.max_by(gap => gap.size()) else nowhere
   scratch = Span { start: region_size, end: region_size + migration.scratch_size }
-  var parking = Parking { gap: Space { bounds: widest_gap }, scratch: Space { bounds: scratch } }
+  var parking = Parking {
+    room_size: scratch.size(),
+    gap: Space { bounds: widest_gap },
+    scratch: Space { bounds: scratch },
+  }
+
   if migration.is_resumable {
     stretch = widest_free_in_both(migration)
     if not widest_gap.has(stretch.start) { parking.stretch.bounds = stretch }
     room = if stretch.size() >= scratch.size() { stretch } else { scratch }
+    parking.room_size = room.size()
     parking.reserve = reserve_in(room, migration.moves)
     parking.anywhere.bounds = Span { start: 0, end: region_size }
   }

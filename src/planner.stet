@@ -16,6 +16,11 @@
 // In a resumable program, a piece that overlaps its target is in its own way. It waits for any
 // piece that can go whole, and then slides all the way, a part at a time.
 //
+// A hole splits wherever its bytes come from different blocks. If it took all of the room, there's
+// none left to widen its parts, and each may have a long way to go. So a plan that passes the
+// figure for steps is made again with narrower holes, which leave some room, and the shortest is
+// kept.
+//
 // If there's a copy limit, the copies are cut into parts at the end. Only a slide looks at the
 // limit before that, since not all of its parks can be cut.
 import sorted
@@ -49,10 +54,18 @@ fn Piece.tail(self) -> Span {
   Span { start, end: start + @clearance() }
 }
 
+// The ways in which one plan for a migration can differ from another.
+data Tactic {
+  widest_hole: Int,           // No hole is widened past this size.
+  takes_oldest: Bool = true,  // Whether the oldest hole has turns, in which it may use up room.
+}
+
 type Planner {
   parking: Parking,
   pieces: sorted.SortedMap<Int, Piece> = sorted.SortedMap.new(),  // By the target's end.
   holes: Holes,
+  widest_hole: Int,
+  copy_limit: CopyLimit?,
   steps: List<Step> = [],
 }
 
@@ -64,8 +77,14 @@ fn safe_direction(from: Int, to: Int, size: Int) -> Direction {
   if from < to < from + size { :backward } else { :forward }
 }
 
-fn Planner.new(migration: Migration, take parking: Parking) -> Planner {
-  var planner = Planner { parking, holes: Holes(migration.is_resumable) }
+fn Planner.new(
+  migration: Migration,
+  take parking: Parking,
+  tactic: Tactic,
+  copy_limit: CopyLimit?,
+) -> Planner {
+  holes = Holes(migration.is_resumable, tactic.takes_oldest)
+  var planner = Planner { parking, holes, widest_hole: tactic.widest_hole, copy_limit }
   for block, move in migration.moves {
     if move.is_in_place() { continue }
     planner.add_piece(Piece { target: target_of(move), distance: move.to - move.from, block })
@@ -186,7 +205,7 @@ fn Planner.obstacle_beside(self, piece: Piece, hole: Span) -> Span {
 // Returns whether it did. The hole may be empty.
 fn Planner.widen(edit self, migration: Migration, piece: Piece, hole: Span) -> Bool {
   obstacle = @obstacle_beside(piece, hole)
-  room = @parking.room_for(obstacle.size())
+  room = @parking.room_for(min(obstacle.size(), @widest_hole - hole.size()))
   if room.size() == 0 or room.size() < min(obstacle.size(), hole.size()) { return false }
   from = if obstacle.start == hole.end { hole.end } else { hole.start - room.size() }
   @park(migration, piece, from, room)
@@ -240,14 +259,14 @@ fn Planner.can_park_in_parts(
 // A direct step carries as many bytes as the piece's distance. Parking takes two steps, so it has
 // to carry more than twice that. It carries a multiple of that, or all that's left, so every park
 // saves a step. A park that can't go in parts is shortened to fit the copy limit.
-fn Planner.room_for_lead(edit self, migration: Migration, piece: Piece, rest: Piece) -> Span? {
+fn Planner.room_for_lead(edit self, moves: [Move], piece: Piece, rest: Piece) -> Span? {
   stride = piece.clearance()
   var room = @parking.room_to_slide(rest.target.size())
   if room.size() < rest.target.size() { room.end -= room.size() % stride }
   from = rest.lead(room.size()).start - piece.distance
-  if migration.copy_limit is some(limit)
+  if @copy_limit is some(limit)
       and room.size() > limit
-      and not @can_park_in_parts(migration.moves, piece, from, room.size(), limit) {
+      and not @can_park_in_parts(moves, piece, from, room.size(), limit) {
     room.end = room.start + limit - limit % stride
   }
 
@@ -256,11 +275,11 @@ fn Planner.room_for_lead(edit self, migration: Migration, piece: Piece, rest: Pi
 
 // Moves a piece that's in its own way, and whose front is free, a part at a time. Nothing else
 // moves meanwhile, so the steps that it takes make no difference to the rest of the plan.
-fn Planner.slide(edit self, migration: Migration, piece: Piece) {
+fn Planner.slide(edit self, moves: [Move], piece: Piece) {
   @parking.occupy(piece.front())  // The bytes are going there, so they can't be parked there.
   var rest = piece
   while rest.target.size() > 0 {
-    room = @room_for_lead(migration, piece, rest)
+    room = @room_for_lead(moves, piece, rest)
     part = rest.lead(room?.size() else rest.clearance())
     from = part.start - piece.distance
     if room is some(via) {
@@ -285,7 +304,7 @@ fn Planner.fill_holes(edit self, migration: Migration) {
     if hole.size() < piece.clearance() {
       if not @widen(migration, piece, hole) { @fill(piece, hole, hole) }
     } else if migration.is_resumable and hole.size() < piece.target.size() {
-      @slide(migration, piece)
+      @slide(migration.moves, piece)
     } else {
       @fill(piece, hole, piece.target)
     }
@@ -308,16 +327,14 @@ fn in_parts(copies: [Step], limit: CopyLimit) -> List<Step> {
   parts
 }
 
-// It uses no clock, no random numbers and no other port, so its answer is always the same.
-pub fn plan(migration: Migration) -> List<Step> uses nothing {
-  claim fails == rules.is_stuck(migration)
-
-  parking = Parking(migration)
-  if not parking.exists() and migration.moves.any(move => not move.is_in_place()) {
-    fail Impossible {}
-  }
-
-  var planner = Planner(migration, parking)
+// Returns the copies of one plan, before they're cut into parts.
+fn copies_for(
+  migration: Migration,
+  parking: Parking,
+  tactic: Tactic,
+  copy_limit: CopyLimit? = none,
+) -> List<Step> {
+  var planner = Planner(migration, parking, tactic, copy_limit)
   var widest_first = planner.pieces.values()
   planner.fill_holes(migration)
 
@@ -335,5 +352,60 @@ pub fn plan(migration: Migration) -> List<Step> uses nothing {
     }
   }
 
-  if migration.copy_limit is some(limit) { in_parts(planner.steps, limit) } else { planner.steps }
+  planner.steps
+}
+
+// Returns the README's figure for the most steps with no copy limit, if there is one. Blocks with
+// no cycle can have more room than this, but no hole of theirs is widened, so they need no figure.
+fn most_steps(migration: Migration, room_size: Int) -> Int? {
+  if migration.moves.size > 20 or room_size < 256 { return none }
+  moving = migration.moves.filter(move => not move.is_in_place())
+  factor = if migration.is_resumable { 20 } else { 10 }
+  factor * moving.size + factor * moving.sum(move => move.size) / room_size
+}
+
+// Returns the largest number that every offset and size is a multiple of.
+fn alignment(migration: Migration) -> Int {
+  var unit = migration.region_size.gcd(migration.scratch_size)
+  for move in migration.moves { unit = unit.gcd(move.from).gcd(move.to).gcd(move.size) }
+  unit
+}
+
+// Returns tactics whose holes take a half, a third or a quarter of the room. Each has layouts that
+// are bad for it, but they're different layouts.
+fn sparing_tactics(migration: Migration, room_size: Int) -> List<Tactic> {
+  var tactics = List<Tactic>()
+  for share in 2..=4 {
+    widest_hole = (room_size / share).round_up(alignment(migration))
+    for takes_oldest in [true, false] { tactics.push(Tactic { widest_hole, takes_oldest }) }
+  }
+
+  tactics
+}
+
+// It uses no clock, no random numbers and no other port, so its answer is always the same.
+pub fn plan(migration: Migration) -> List<Step> uses nothing {
+  claim fails == rules.is_stuck(migration)
+
+  parking = Parking(migration)
+  if not parking.exists() and migration.moves.any(move => not move.is_in_place()) {
+    fail Impossible {}
+  }
+
+  var tactic = Tactic { widest_hole: migration.region_size }
+  var copies = copies_for(migration, parking, tactic)
+  if most_steps(migration, parking.room_size) is some(most) and copies.size > most {
+    for other in sparing_tactics(migration, parking.room_size) {
+      other_copies = copies_for(migration, parking, other)
+      if other_copies.size < copies.size { (tactic, copies) = (other, other_copies) }
+    }
+  }
+
+  // That choice is made without the limit, so that a limit changes only the copies that pass it.
+  limit = migration.copy_limit else return copies
+  if migration.is_resumable and copies.any(step => step.kind == :park and step.size > limit) {
+    copies = copies_for(migration, parking, tactic, limit)
+  }
+
+  in_parts(copies, limit)
 }

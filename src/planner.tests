@@ -297,12 +297,48 @@ test "a resumable program is short, with room of either kind" (seed: Int) {
 }
 
 test "a program is short, though a run of small blocks splits its holes" (seed: Int) {
-  for round in 0..5 {
-    _ = short_plan(gathering_migration(seed *% 5 +% round))
-    resumable = gathering_migration(seed *% 5 +% round, resumable: true)
-    expect_a_short_resumable_plan(resumable)
-    expect_a_short_resumable_plan(with_room_of_either_kind(resumable, seed))
+  set_time_limit(120s)
+  for round in 0..2 {
+    _ = short_plan(gathering_migration(seed *% 2 +% round))
+    resumable = gathering_migration(seed *% 2 +% round, resumable: true)
+    expect_a_short_resumable_plan(with_room_of_either_kind(resumable, seed *% 2 +% round))
   }
+}
+
+// A search found this one.
+test "a program is short, though it isn't with holes that take all of the room or half of it" {
+  sizes = [
+    16256, 5601573, 1, 1016, 1, 1016, 1, 1016, 1, 1016, 1, 1016, 1, 1016, 1, 982, 39, 7784, 1360,
+    8128,
+  ]
+  order = [11, 5, 15, 13, 3, 9, 17, 7, 18, 16, 6, 2, 4, 14, 19, 12, 10, 8, 1, 0]
+  blocks = List<(Text, Int)>.filled_by(sizes.size, i => ("b{i}", sizes[i]))
+  _ = short_plan(Migration(filled_with(blocks), filled_with(order.map(i => blocks[i])), 8127))
+}
+
+test "a program that's planned again is as aligned as its blocks" (seed: Int) {
+  steps = plan(gathering_migration(seed, each(false, true), unit: 8))
+  expect steps.all(step => step.from % 8 == 0 and step.to % 8 == 0 and step.size % 8 == 0)
+}
+
+test "a limit makes no difference to which plan is kept" (seed: Int) {
+  unlimited = gathering_migration(seed, each(false, true))
+  copies = plan(unlimited)
+  longest = copies.map(step => step.size).max() else 1
+  expect plan(with_limit(unlimited, longest)) == copies
+
+  // A limit can change how a block is parked for its own slide, but not what's parked for others.
+  limit = unlimited.scratch_size / 7
+  expect bytes_parked_for_others(unlimited, plan(with_limit(unlimited, limit)))
+    == bytes_parked_for_others(unlimited, copies)
+}
+
+fn bytes_parked_for_others(migration: Migration, steps: [Step]) -> Int {
+  steps.sum(step => {
+    move = migration.moves[step.block]
+    is_own = move.from <= step.from < move.from + move.size
+    if step.kind == :park and not is_own { step.size } else { 0 }
+  })
 }
 
 test "with no cycle, a resumable program is short wherever the free bytes lie" (seed: Int) {

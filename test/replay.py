@@ -174,6 +174,18 @@ for limit in (7, 1000, 16384):
     replay(old, new, 4096, limit)
     replay_with_cuts(old, new, 4096, limit)
 
+# Records and their checksums are gathered in front of the log. Both of these are planned again.
+for count, slide in ((8, []), (7, [("id", 64), ("tag", 4)])):
+    records = [(f"r{i}", 512) for i in range(count)]
+    checksums = [(f"c{i}", 4) for i in range(count)]
+    trips, cfg, gps = ("trips", 1024 * count), ("cfg", 512 * count), ("gps", 512 * count)
+    old = [trips, log, *(b for pair in zip(records, checksums) for b in pair), cfg, gps, *slide]
+    new = [cfg, *records, *checksums, gps, log, trips, *slide[::-1]]
+    if slide:
+        assert replay_with_cuts(old, new, 7168) <= 3375
+    else:
+        assert replay(old, new, 4096) <= 2810
+
 # The 1 MB block slides through scratch if that saves steps, and otherwise directly.
 assert replay_with_cuts([log, gap], [gap, log], 4096, 1024) == 2 * 2**20 // 1024
 assert replay_with_cuts([log, gap], [gap, log], 4096, 8) == 2**20 // 4
