@@ -63,6 +63,13 @@ spare byte, in a gap or in scratch, is enough for any plan.
 | 1 | No program exists: blocks have to move, the region is full and there's no scratch. |
 | 2 | A layout or an option is wrong, or a file can't be read. |
 | 3 | The output couldn't be written. |
+| 101 | The command found a bug in itself. Keep the files and options, and report it. |
+| 102 | The machine ran out of memory, most likely because the program has too many steps. |
+| 141 | The output's reader went away, as `head` does. |
+
+With any code but 0, don't use what was printed. **After 102, ask for fewer steps:** raise or drop
+`--max-copy`, or allow more scratch. Otherwise use a machine with more memory, at about 100 bytes a
+step. Some systems kill the command instead, which a shell reports as 137.
 
 ## How long a program is
 
@@ -197,7 +204,7 @@ in 1 MB typically take about 700 steps with a limit of 4096, 1,400 with 1024, an
 
 No limit makes a move impossible, but every step is held in memory while it's verified. So 1 MB a
 byte at a time takes a second, 1 GB in 64-byte steps takes 20 seconds and 1.4 GB, and 1 GB a byte at
-a time would need over 80 GB.
+a time would need over 80 GB. With less, it stops with exit code 102.
 
 ## What's proved, and what isn't
 
