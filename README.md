@@ -190,6 +190,14 @@ start from its highest bytes. Each part has the copy's kind, direction and comme
 step in the summary, for the recorder's count and for `--locate`. If no copy is too long, only the
 listing's first line changes. Aligned blocks still move in aligned steps, if BYTES is aligned too.
 
+**If a write erases a whole page, a limit that's below the page's size, or isn't a multiple of it,
+is unsafe.** One page is then written in two steps or more. A power cut in a later one loses what an
+earlier one wrote, and that step is never run again. The command doesn't know the page's size, so it
+gives no warning, and still says "resumable after a power cut". For example, a block of 4096 bytes
+that goes from 0 to 4096 with `--resumable --max-copy 2048` writes one 4 KB page in two steps. On
+such memory, make the limit, every offset and size, the region and the allowance multiples of the
+page's size, and start the region and scratch on a page. Every step then writes whole pages.
+
 One kind of copy isn't always cut. In a resumable program, a sliding block's park goes in parts only
 if that still saves steps, and no block could move before the last part. Otherwise the block parks
 what one step can carry, or slides directly. So there a limit can change what's parked, and the cost.

@@ -359,6 +359,25 @@ test "a resumable program can go a byte at a time" with scenarios {
   })
 }
 
+test "a limit below an erase page is taken as it's given" with scenarios {
+  files = [("old", "region 8192\na 0 4096\n"), ("new", "region 8192\na 4096 4096\n")]
+  expected = """
+    # region 8192 bytes, scratch allowance 0 bytes, copy limit 2048 bytes
+    # a goes from 0 to 4096
+    move   region+0     region+4096  2048 forward  # a
+    move   region+2048  region+6144  2048 forward  # a
+    # cost: 4096 bytes in 2 steps
+    # parked: 0 bytes
+    # scratch used: 0 bytes
+    # resumable after a power cut
+    # verified on labeled memory
+
+    """
+  with_files(files, () => {
+    expect run_command("old new --resumable --max-copy 2048") == CommandResult { stdout: expected }
+  })
+}
+
 test "a limit that no copy passes changes only the first line" with scenarios {
   limit = each(4, 4096, 1 << 56)
   expected = """
