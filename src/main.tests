@@ -132,6 +132,27 @@ test "a resumable program doesn't park a block if that would save no steps" with
   })
 }
 
+test "free bytes aren't parked in, if that would save no steps" with scenarios {
+  files = [("old", "region 24\nb 0 8\na 12 8\n"), ("new", "region 24\nb 8 8\na 16 8\n")]
+  expected = """
+    # region 24 bytes, scratch allowance 0 bytes
+    # b goes from 0 to 8, obstructed by a
+    # a goes from 12 to 16
+    move   region+16  region+20  4  forward  # a
+    move   region+12  region+16  4  forward  # a
+    move   region+0   region+8   8  forward  # b
+    # cost: 16 bytes in 3 steps
+    # parked: 0 bytes
+    # scratch used: 0 bytes
+    # resumable after a power cut
+    # verified on labeled memory
+
+    """
+  with_files(files, () => {
+    expect run_command("old new --resumable") == CommandResult { stdout: expected }
+  })
+}
+
 test "one spare byte is enough for a resumable program" with scenarios {
   expected = """
     # region 5 bytes, scratch allowance 0 bytes
