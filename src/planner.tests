@@ -305,6 +305,12 @@ test "a program is short, though a run of small blocks splits its holes" (seed: 
   }
 }
 
+test "a program is short, though half of the room is held back when it's planned again" {
+  seed = each(13202, 18666, 19610)
+  resumable = gathering_migration(seed, resumable: true)
+  expect_a_short_resumable_plan(with_room_of_either_kind(resumable, seed))
+}
+
 // A search found this one.
 test "a program is short, though it isn't with holes that take all of the room or half of it" {
   sizes = [
