@@ -40,8 +40,9 @@ None.
   it, if there's room for all of them or for enough to double it. Otherwise it's filled as it is.
   Parking less would cost fewer bytes, but could take a step for every byte.
 - If a program would pass its figure for steps, it's planned again with no stretch widened past a
-  half, a third or a quarter of the room, and the shortest is kept. The copy limit has no say in
-  that. So more scratch can give a longer program, and a program may leave some of it unused.
+  half, and so on down to a sixth, of the room that isn't kept for slides. The shortest is kept, and
+  the copy limit has no say in that. So more scratch can give a longer program, and some of it may
+  go unused.
 - Bytes are parked in what's free of the new layout's widest gap, unless scratch would hold more of
   them. With `--resumable`, the widest stretch that's free in both layouts comes between those two.
 - A sliding block is parked in the widest stretch that's free at the time, even on another block's

@@ -126,6 +126,8 @@ pub fn Parking.new(migration: Migration) -> Parking {
 // Says whether there's a byte to park in, now or once the old bytes have left it.
 pub fn Parking.exists(self) -> Bool { @gap.bounds.size() > 0 or @scratch.bounds.size() > 0 }
 
+pub fn Parking.room_size_for_cycles(self) -> Int { @room_size - @reserve.size() }
+
 // Notes that these addresses have become free.
 pub fn Parking.vacate(edit self, freed: Span) {
   @gap.vacate(freed)

@@ -371,12 +371,12 @@ fn alignment(migration: Migration) -> Int {
   unit
 }
 
-// Returns tactics whose holes take a half, a third or a quarter of the room. Each has layouts that
-// are bad for it, but they're different layouts.
-fn sparing_tactics(migration: Migration, room_size: Int) -> List<Tactic> {
+// Returns tactics whose holes take from a half to a sixth of the room that cycles can use. Each has
+// layouts that are bad for it, but they're different layouts.
+fn sparing_tactics(migration: Migration, parking: Parking) -> List<Tactic> {
   var tactics = List<Tactic>()
-  for share in 2..=4 {
-    widest_hole = (room_size / share).round_up(alignment(migration))
+  for share in 2..=6 {
+    widest_hole = (parking.room_size_for_cycles() / share).round_up(alignment(migration))
     for takes_oldest in [true, false] { tactics.push(Tactic { widest_hole, takes_oldest }) }
   }
 
@@ -395,7 +395,7 @@ pub fn plan(migration: Migration) -> List<Step> uses nothing {
   var tactic = Tactic { widest_hole: migration.region_size }
   var copies = copies_for(migration, parking, tactic)
   if most_steps(migration, parking.room_size) is some(most) and copies.size > most {
-    for other in sparing_tactics(migration, parking.room_size) {
+    for other in sparing_tactics(migration, parking) {
       other_copies = copies_for(migration, parking, other)
       if other_copies.size < copies.size { (tactic, copies) = (other, other_copies) }
     }
