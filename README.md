@@ -79,9 +79,13 @@ copy limit has at most
     10 × (blocks that move + bytes that move ÷ allowance)
 
 steps, however narrow the gaps and however odd the offsets. **That figure is tested on drawn
-layouts. It isn't proved, and the command doesn't check it.** Of 70,000 drawn layouts, the worst
-took about half of the limit, and a search for bad ones reached about two thirds. A program needn't
-be the shortest there is.
+layouts, and isn't proved.** If a first plan passes it, the command plans in ten other ways, which
+leave some scratch spare, and prints the shortest. It would do so even if that were over too, though
+no layout is known for which it is. A program needn't be the shortest there is.
+
+**A program can come right up to the figure,** since a first plan that keeps to it is printed. Of
+200,000 drawn layouts, none passed it, but some that gather many small blocks in front of a large
+one came within 1%. A search for layouts that are long however they're planned reached about 70%.
 
 Twenty shuffled blocks in 1 MB, with 256 bytes free and 4 KB of scratch, typically take about 700
 steps, and cost 1% more than the bytes that move. About one in a hundred costs over 5% more. Other
@@ -95,7 +99,7 @@ any copy limit is aligned as well.
 
 Time and memory depend on the number of blocks and steps, and not on the region's size. A step takes
 a few microseconds and about 100 bytes, so shuffling 50 blocks in a full 1 GB region with 64 KB of
-scratch takes about a tenth of a second.
+scratch takes about a tenth of a second. A program that has to be planned again takes longer.
 
 ## Surviving a power cut
 
@@ -131,8 +135,10 @@ blocks and room of 256 bytes or more, a resumable program has at most
 
     20 × (blocks that move + bytes that move ÷ room)
 
-steps. **That's tested on drawn layouts too, and isn't proved or checked.** Of 70,000, the worst took
-about two fifths of the limit, and a search for bad ones reached a little over half.
+steps. **That's tested on drawn layouts too, and isn't proved.** A first plan that passes it is made
+again in the same way. Of 400,000 drawn layouts, none passed it, and some came within 1%. A search
+for layouts that are long however they're planned reached a little over half. So did layouts with no
+cycle whose free bytes were spread evenly between 20 blocks.
 
 The twenty shuffled blocks in 1 MB, with 4 KB of room, typically take about 750 steps, and cost 1%
 more than the bytes that move. About one in a hundred takes over 1,600 steps, and as many cost over
@@ -207,8 +213,9 @@ takes N ÷ BYTES steps, rounded up. Where one of the two figures for a whole pro
 
     3 × bytes that move ÷ BYTES
 
-to it. **That's tested on drawn layouts, and isn't proved or checked.** The twenty shuffled blocks
-in 1 MB typically take about 700 steps with a limit of 4096, 1,400 with 1024, and 4,500 with 256.
+to it. **That's tested on drawn layouts, and isn't proved or checked.** With a high limit, a program
+can come right up to that sum too. The twenty shuffled blocks in 1 MB typically take about 700 steps
+with a limit of 4096, 1,400 with 1024, and 4,500 with 256.
 
 No limit makes a move impossible, but every step is held in memory while it's verified. So 1 MB a
 byte at a time takes a second, 1 GB in 64-byte steps takes 20 seconds and 1.4 GB, and 1 GB a byte at
