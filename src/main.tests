@@ -19,6 +19,11 @@ const log_that_overlaps_its_target = Layouts {
   after: "region 16\nlog 4 12\n",
 }
 
+const log_that_slides_by_one_byte = Layouts {
+  before: "region 11\nlog 0 10\n",
+  after: "region 11\nlog 1 10\n",
+}
+
 const log_that_is_clear_of_its_target = Layouts {
   before: "region 24\nlog 0 10\n",
   after: "region 24\nlog 12 10\n",
@@ -90,6 +95,54 @@ test "blocks with no cycle take one copy each, however much scratch there is" wi
   })
 }
 
+test "a small block is parked in scratch while a large one shifts" with scenarios {
+  layouts = Layouts {
+    before: "# version 1\r\nregion 12\r\n\r\nid 0 2 # serial\r\nlog 2 10\r\n",
+    after: "region 12\nid 10 2\nlog 0 10\n",
+  }
+
+  expected = """
+    # region 12 bytes, scratch allowance 64 bytes
+    # log goes from 2 to 0, obstructed by id
+    # id goes from 0 to 10, obstructed by log
+    park   region+0   scratch+0  2  forward  # makes room for log
+    move   region+2   region+0   10 forward  # log
+    unpark scratch+0  region+10  2  forward  # id
+    # cost: 14 bytes in 3 steps
+    # parked: 2 bytes
+    # scratch used: 2 bytes
+    # verified on labeled memory
+
+    """
+  with_layouts(layouts, () => {
+    expect run_command("old new --scratch 64") == CommandResult { stdout: expected }
+  })
+}
+
+test "a cycle is broken in a gap, which spares scratch" with scenarios {
+  layouts = Layouts {
+    before: "region 12\ncfg 0 4\ngps 4 4\n",
+    after: "region 12\ngps 0 4\ncfg 4 4\n",
+  }
+
+  expected = """
+    # region 12 bytes, scratch allowance 4 bytes
+    # gps goes from 4 to 0, obstructed by cfg
+    # cfg goes from 0 to 4, obstructed by gps
+    park   region+0   region+8   4  forward  # makes room for gps
+    move   region+4   region+0   4  forward  # gps
+    unpark region+8   region+4   4  forward  # cfg
+    # cost: 12 bytes in 3 steps
+    # parked: 4 bytes
+    # scratch used: 0 bytes
+    # verified on labeled memory
+
+    """
+  with_layouts(layouts, () => {
+    expect run_command("old new -s 4") == CommandResult { stdout: expected }
+  })
+}
+
 test "one spare byte is enough" with scenarios {
   expected = """
     # region 5 bytes, scratch allowance 0 bytes
@@ -146,6 +199,54 @@ test "a resumable program doesn't park a block if that would save no steps" with
     """
   with_layouts(two_blocks_that_shift_down, () => {
     expect run_command("old new --scratch 64 --resumable") == CommandResult { stdout: expected }
+  })
+}
+
+test "a block slides through scratch, and its last bytes go directly" with scenarios {
+  expected = """
+    # region 11 bytes, scratch allowance 4 bytes
+    # log goes from 0 to 1
+    park   region+6   scratch+0  4  forward  # makes room for log
+    unpark scratch+0  region+7   4  forward  # log
+    park   region+2   scratch+0  4  forward  # makes room for log
+    unpark scratch+0  region+3   4  forward  # log
+    move   region+1   region+2   1  forward  # log
+    move   region+0   region+1   1  forward  # log
+    # cost: 18 bytes in 6 steps
+    # parked: 8 bytes
+    # scratch used: 4 bytes
+    # resumable after a power cut
+    # verified on labeled memory
+
+    """
+  with_layouts(log_that_slides_by_one_byte, () => {
+    expect run_command("old new --scratch 4 --resumable") == CommandResult { stdout: expected }
+  })
+}
+
+test "a block slides through another's target before that one goes" with scenarios {
+  layouts = Layouts {
+    before: "region 22\ntrips 0 8\ngps 14 6\n",
+    after: "region 22\ntrips 6 8\ngps 16 6\n",
+  }
+
+  expected = """
+    # region 22 bytes, scratch allowance 0 bytes
+    # trips goes from 0 to 6
+    # gps goes from 14 to 16
+    park   region+14  region+8   6  forward  # makes room for gps
+    unpark region+8   region+16  6  forward  # gps
+    move   region+2   region+8   6  forward  # trips
+    move   region+0   region+6   2  forward  # trips
+    # cost: 20 bytes in 4 steps
+    # parked: 6 bytes
+    # scratch used: 0 bytes
+    # resumable after a power cut
+    # verified on labeled memory
+
+    """
+  with_layouts(layouts, () => {
+    expect run_command("old new --resumable") == CommandResult { stdout: expected }
   })
 }
 
@@ -221,6 +322,14 @@ test "prints no steps if there's no plan, or the input is wrong" with scenarios 
       == refusal(2, "--scratch: `4k` isn't a number from 0 to 2^56, in decimal or 0x hex")
     expect run_command("old").exit_code == 2
     expect run_command("--help").stdout.contains("usage")
+  })
+}
+
+test "a block can't be resized" with scenarios {
+  layouts = Layouts { before: "region 16\ntrips 0 8\n", after: "region 16\ntrips 4 12\n" }
+  with_layouts(layouts, () => {
+    expect run_command("old new --scratch 64")
+      == refusal(2, "trips's size is 8 in the old layout, but 12 in the new one")
   })
 }
 
@@ -318,6 +427,18 @@ test "--locate prints where every byte is after that many steps" with scenarios 
   })
 }
 
+test "--locate finds a sliding block's bytes in scratch" with scenarios {
+  with_layouts(log_that_slides_by_one_byte, () => {
+    expect run_command("old new --scratch 4 --resumable --locate 3") == verified_places([
+      "# region 11 bytes, scratch allowance 4 bytes",
+      "# steps finished: 3 of 6",
+      "log 0 2 region+0",
+      "log 2 4 scratch+0",
+      "log 6 4 region+7",
+    ])
+  })
+}
+
 test "a count that's too large is refused with the number of steps" with scenarios {
   count = each("4", "0x100000000000000", "0xFFFFFFFFFFFFFFFF", "99999999999999999999999")
   with_layouts(log_that_overlaps_its_target, () => {
@@ -363,6 +484,53 @@ test "--max-copy does a long copy in parts" with scenarios {
     """
   with_layouts(log_that_is_clear_of_its_target, () => {
     expect run_command("old new --max-copy 4") == CommandResult { stdout: expected }
+  })
+}
+
+test "a backward copy's parts start from its highest bytes" with scenarios {
+  layouts = Layouts { before: "region 12\nlog 0 10\n", after: "region 12\nlog 2 10\n" }
+  expected = """
+    # region 12 bytes, scratch allowance 0 bytes, copy limit 4 bytes
+    # log goes from 0 to 2
+    move   region+6   region+8   4  backward # log
+    move   region+2   region+4   4  backward # log
+    move   region+0   region+2   2  backward # log
+    # cost: 10 bytes in 3 steps
+    # parked: 0 bytes
+    # scratch used: 0 bytes
+    # verified on labeled memory
+
+    """
+  with_layouts(layouts, () => {
+    expect run_command("old new --max-copy 4") == CommandResult { stdout: expected }
+  })
+}
+
+test "a slide parks what one step can carry, if more would clear a block's way" with scenarios {
+  layouts = Layouts {
+    before: "region 10\nid 0 1\nlog 1 8\n",
+    after: "region 10\nid 1 1\nlog 2 8\n",
+  }
+
+  expected = """
+    # region 10 bytes, scratch allowance 8 bytes, copy limit 4 bytes
+    # id goes from 0 to 1, obstructed by log
+    # log goes from 1 to 2
+    park   region+5   scratch+0  4  forward  # makes room for log
+    unpark scratch+0  region+6   4  forward  # log
+    park   region+1   scratch+0  4  forward  # makes room for log
+    unpark scratch+0  region+2   4  forward  # log
+    move   region+0   region+1   1  forward  # id
+    # cost: 17 bytes in 5 steps
+    # parked: 8 bytes
+    # scratch used: 4 bytes
+    # resumable after a power cut
+    # verified on labeled memory
+
+    """
+  with_layouts(layouts, () => {
+    expect run_command("old new --scratch 8 --resumable --max-copy 4")
+      == CommandResult { stdout: expected }
   })
 }
 
