@@ -54,7 +54,7 @@ pub fn Holes.add(edit self, freed: Span, target: Span, clearance: Int) {
   @ranked_count += 1
 }
 
-pub fn Holes.remove(edit self, hole: Span) { _ = @open.remove(hole.start) }
+pub fn Holes.remove(edit self, hole: Span) { @open.remove(hole) }
 
 // Returns the hole whose turn it is. The caller has to fill it or widen it.
 pub fn Holes.next(edit self) -> Span? {

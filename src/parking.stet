@@ -3,74 +3,98 @@
 // target in any of them, so parked bytes are never in the way and never move twice.
 //
 // A slide's bytes are unparked at once, so they can also go anywhere else that's free at the time.
+//
+// A *space* is one of those areas, and a *spot* is the span in it that one park would take.
 import ./migration { Migration, Move, is_target }
-import ./spans { Span, SpanSet, gaps, is_in_any, source_of, target_of }
+import ./spans { Span, SpanSet, gaps, gaps_in_old_layout, is_in_any, source_of, target_of }
 
-const nowhere = Span { start: 0, end: 0 }
+const empty = Span { start: 0, end: 0 }
 
 type Space {
   bounds: Span,
   free: SpanSet = SpanSet(),
-  widest_first: Heap<Span> = Heap(),  // An entry that's since been joined or taken is skipped.
+  // The first entry is always in `free`. A later one may since have been joined or taken.
+  widest_first: Heap<Span> = Heap(),
 }
 
 fn is_wider(a: Span, b: Span) -> Bool { (-a.size(), a.start) < (-b.size(), b.start) }
 
-fn Space.vacate(edit self, freed: Span) {
-  inside = Span { start: max(freed.start, @bounds.start), end: min(freed.end, @bounds.end) }
-  if inside.size() > 0 { @widest_first.push(@free.add(inside, @bounds), is_wider) }
+// Returns the space in which just these spans are free, apart from the reserve.
+fn Space.new(bounds: Span, free: [Span], reserve: Span? = none) -> Space {
+  claim result.bounds == bounds
+
+  var space = Space { bounds }
+  for span in free { space.vacate(span) }
+  if reserve is some(kept) { space.occupy(kept) }
+  space
 }
 
-// Takes some room that's free, if it's in this space.
-fn Space.occupy(edit self, room: Span) {
-  if not @bounds.has(room.start) { return }
-  free = @free.last_before(room.start + 1) else panic("room is part of a free stretch")
-  _ = @free.remove(free.start)
-  @vacate(Span { start: free.start, end: room.start })
-  @vacate(Span { start: room.end, end: free.end })
+fn Space.vacate(edit self, freed: Span) {
+  inside = freed.overlap(@bounds) else return
+  @widest_first.push(@free.add(inside, @bounds), is_wider)
+}
+
+fn Space.occupy(edit self, taken: Span) {
+  inside = taken.overlap(@bounds) else return
+  free = @free.last_before(inside.start + 1) else panic("only free bytes are taken")
+  @free.remove(free)
+  @vacate(Span { start: free.start, end: inside.start })
+  @vacate(Span { start: inside.end, end: free.end })
+
+  // If that was the first entry, drop it and any others that are out of date.
+  if @widest() != free { return }
+  while @widest_first.peek() is some(entry) and not @free.has(entry) { @widest_first.pop(is_wider) }
 }
 
 // Returns the widest stretch that's free, which may be empty.
-fn Space.widest(edit self) -> Span {
-  while @widest_first.peek() is some(entry) {
-    if @free.has(entry) { return entry }
-    @widest_first.pop(is_wider)
+fn Space.widest(self) -> Span { @widest_first.peek() else empty }
+
+// Returns the stretch that would be the widest if the reserve were free.
+fn Space.widest_with(self, reserve: Span?) -> Span {
+  var joined = reserve?.overlap(@bounds) else return @widest()
+  if @free.last_before(joined.start) is some(below) and below.end == joined.start {
+    joined.start = below.start
   }
 
-  nowhere
+  if @free.first_from(joined.end) is some(above) and above.start == joined.end {
+    joined.end = above.end
+  }
+
+  if is_wider(joined, @widest()) { joined } else { @widest() }
 }
 
 pub type Parking {
   // The allowance, or in a resumable program the stretch that's free in both layouts if it's wider.
-  pub readonly room_size: Int,
+  // The README's *room* is this too, except that it can be more if the blocks form no cycle.
+  pub readonly capacity: Int,
   gap: Space,
-  stretch: Space = Space { bounds: nowhere },  // It's nowhere if the gap includes it.
+  stretch: Space?,  // In a resumable program, unless the gap includes it.
   scratch: Space,
-  anywhere: Space = Space { bounds: nowhere },  // The whole region, in a resumable program.
-  // A cycle's bytes can stay parked for a long time. If they took all of the room, a piece that had
-  // to slide meanwhile would go a few bytes at a time. So this part is kept from them.
-  reserve: Span = nowhere,
-  is_reserve_held: Bool = false,  // If so, it counts as occupied.
+  // A cycle's bytes can stay parked for a long time. If they took all of the capacity, a piece that
+  // had to slide meanwhile would go a few bytes at a time. So this part is kept from them. It
+  // always counts as taken in the three spaces above, and as free in the one below.
+  reserve: Span?,
+  anywhere: Space?,  // In a resumable program, the whole region.
 }
 
-// Returns up to half of the room, or none of it if no block would slide faster through that much.
+// Returns up to half of the span, or none if no block would slide faster through that much.
 // Its size is a multiple of a block's distance, so what's left is as aligned as the blocks are.
-fn reserve_in(room: Span, moves: [Move]) -> Span {
+fn reserve_in(span: Span, moves: [Move]) -> Span? {
   distances = moves.filter_map(move => {
     distance = (move.to - move.from).abs()
     if 0 < 2 * distance < move.size { distance } else { none }
   })
 
-  shortest = distances.min() else return nowhere
-  size = room.size() / 2 / shortest * shortest
-  if size > 2 * shortest { Span { start: room.end - size, end: room.end } } else { nowhere }
+  shortest = try distances.min()
+  size = span.size() / 2 / shortest * shortest
+  if size > 2 * shortest { Span { start: span.end - size, end: span.end } } else { none }
 }
 
 fn widest_free_in_both(migration: Migration) -> Span {
   var taken = migration.moves.map(source_of) + migration.moves.map(target_of)
   taken.push(Span { start: migration.region_size, end: migration.region_size })
   taken.sort_by_int(span => span.start)
-  var widest = nowhere, start = 0
+  var widest = empty, start = 0
   for span in taken {
     if span.start - start > widest.size() { widest = Span { start, end: span.start } }
     start = max(start, span.end)
@@ -85,6 +109,7 @@ spec fn is_gap(migration: Migration, span: Span) -> Bool {
     and every at in span.start..span.end { not is_target(migration.moves, at) }
 }
 
+// Returns the parking as it is before any step.
 pub fn Parking.new(migration: Migration) -> Parking {
   spec gap = result.gap.bounds
   claim result.scratch.bounds.start == migration.region_size
@@ -97,85 +122,86 @@ pub fn Parking.new(migration: Migration) -> Parking {
   claim (gap.start == gap.end)
     == every at in 0..migration.region_size { is_target(migration.moves, at) }
 
-  region_size = migration.region_size
+  region = Span { start: 0, end: migration.region_size }
   targets = migration.moves.map(move => target_of(move))
-  all_gaps = gaps(targets, region_size)
+  all_gaps = gaps(targets, region.end)
   prove every at: Int { is_in_any(targets, at) == is_target(migration.moves, at) }
 
-  widest_gap = all_gaps.max_by(gap => gap.size()) else nowhere
-  scratch = Span { start: region_size, end: region_size + migration.scratch_size }
-  var parking = Parking {
-    room_size: scratch.size(),
-    gap: Space { bounds: widest_gap },
-    scratch: Space { bounds: scratch },
+  widest_gap = all_gaps.max_by(gap => gap.size()) else empty
+  scratch = Span { start: region.end, end: region.end + migration.scratch_size }
+  free = gaps_in_old_layout(migration)
+  if not migration.is_resumable {
+    return Parking {
+      capacity: scratch.size(),
+      gap: Space(widest_gap, free),
+      stretch: none,
+      scratch: Space(scratch, [scratch]),
+      reserve: none,
+      anywhere: none,
+    }
   }
 
-  if migration.is_resumable {
-    stretch = widest_free_in_both(migration)
-    if not widest_gap.has(stretch.start) { parking.stretch.bounds = stretch }
-    room = if stretch.size() >= scratch.size() { stretch } else { scratch }
-    parking.room_size = room.size()
-    parking.reserve = reserve_in(room, migration.moves)
-    parking.anywhere.bounds = Span { start: 0, end: region_size }
+  stretch = widest_free_in_both(migration)
+  wider = if stretch.size() >= scratch.size() { stretch } else { scratch }
+  reserve = reserve_in(wider, migration.moves)
+  is_outside_gap = stretch.size() > 0 and not widest_gap.has(stretch.start)
+  Parking {
+    capacity: wider.size(),
+    gap: Space(widest_gap, free, reserve),
+    stretch: if is_outside_gap { Space(stretch, [stretch], reserve) } else { none },
+    scratch: Space(scratch, [scratch], reserve),
+    reserve,
+    anywhere: Space(region, free),
   }
-
-  parking.scratch.vacate(scratch)
-  parking
 }
 
 // Says whether there's a byte to park in, now or once the old bytes have left it.
 pub fn Parking.exists(self) -> Bool { @gap.bounds.size() > 0 or @scratch.bounds.size() > 0 }
 
-pub fn Parking.room_size_for_cycles(self) -> Int { @room_size - @reserve.size() }
+pub fn Parking.capacity_for_cycles(self) -> Int { @capacity - (@reserve?.size() else 0) }
 
 // Notes that these addresses have become free.
 pub fn Parking.vacate(edit self, freed: Span) {
   @gap.vacate(freed)
-  @stretch.vacate(freed)
+  if edit @stretch is some(stretch) { stretch.vacate(freed) }
   @scratch.vacate(freed)
-  @anywhere.vacate(freed)
+  if edit @anywhere is some(anywhere) { anywhere.vacate(freed) }
 }
 
 // Notes that these addresses, which were free, have been taken.
 pub fn Parking.occupy(edit self, taken: Span) {
   @gap.occupy(taken)
-  @stretch.occupy(taken)
+  if edit @stretch is some(stretch) { stretch.occupy(taken) }
   @scratch.occupy(taken)
-  @anywhere.occupy(taken)
+  if edit @anywhere is some(anywhere) { anywhere.occupy(taken) }
 }
 
-// Returns the first `size` bytes of `other`, or all of it, if that's more than `room` holds.
-fn roomier(room: Span, other: Span, size: Int) -> Span {
-  held = min(size, other.size())
-  if held > room.size() { Span { start: other.start, end: other.start + held } } else { room }
-}
-
-// Returns room for `size` bytes, or for as many as there can be. It spares scratch if it can.
-fn Parking.best_room(edit self, size: Int) -> Span {
-  var room = nowhere
-  for other in [@gap.widest(), @stretch.widest(), @scratch.widest()] {
-    room = roomier(room, other, size)
+// Returns a spot for up to `size` bytes, at the start of the first choice that holds the most.
+fn best_spot(choices: [Span], size: Int) -> Span {
+  var spot = empty
+  for choice in choices {
+    held = min(size, choice.size())
+    if held > spot.size() {
+      spot = Span { start: choice.start, end: choice.start + held }
+    }
   }
 
-  room
+  spot
 }
 
-// Returns the best room outside the reserve.
-pub fn Parking.room_for(edit self, size: Int) -> Span {
-  if not @is_reserve_held and @reserve.size() > 0 {
-    @occupy(@reserve)
-    @is_reserve_held = true
-  }
-
-  @best_room(size)
+// Returns a spot outside the reserve for `size` bytes, or for as many as there can be, which may be
+// none. It spares scratch if it can.
+pub fn Parking.spot_for_cycle(self, size: Int) -> Span {
+  best_spot([@gap.widest(), @stretch?.widest() else empty, @scratch.widest()], size)
 }
 
-// Returns the best room of all, for bytes that are unparked before anything else moves.
-pub fn Parking.room_to_slide(edit self, size: Int) -> Span {
-  if @is_reserve_held {
-    @vacate(@reserve)
-    @is_reserve_held = false
-  }
-
-  roomier(@best_room(size), @anywhere.widest(), size)
+// Returns the best spot of all, for bytes that are unparked before anything else moves.
+pub fn Parking.spot_for_slide(self, size: Int) -> Span {
+  choices = [
+    @gap.widest_with(@reserve),
+    @stretch?.widest_with(@reserve) else empty,
+    @scratch.widest_with(@reserve),
+    @anywhere?.widest() else empty,
+  ]
+  best_spot(choices, size)
 }

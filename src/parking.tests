@@ -6,8 +6,9 @@ type Address = Int where 0 <= it < 20
 type Action = park(Small) | vacate(Address)
 
 test "gives as much free room as it can, and spares scratch" (actions: List<Action>) {
-  // The gap is 1..7, and none of it has been vacated yet. Scratch is 8..20.
+  // The gap is 1..7, and all of it is taken to begin with. Scratch is 8..20.
   var parking = Parking(drawn("ab......", "a......b", scratch: 12))
+  parking.occupy(Span { start: 2, end: 7 })
   var is_free = List.filled_by(20, at => at >= 8)
   for action in actions {
     match action {
@@ -17,18 +18,18 @@ test "gives as much free room as it can, and spares scratch" (actions: List<Acti
       }
       :park(size) => {
         (in_gap, in_scratch) = (longest_run(is_free[1..7]), longest_run(is_free[8..]))
-        room = parking.room_for(size)
-        expect room.size() == min(size, max(in_gap, in_scratch))
-        if room.size() == 0 { continue }
-        expect if in_gap >= room.size() {
-          1 <= room.start and room.end <= 7
+        spot = parking.spot_for_cycle(size)
+        expect spot.size() == min(size, max(in_gap, in_scratch))
+        if spot.size() == 0 { continue }
+        expect if in_gap >= spot.size() {
+          1 <= spot.start and spot.end <= 7
         } else {
-          room.start >= 8
+          spot.start >= 8
         }
 
-        expect is_free[room.start..room.end].all(free => free)
-        parking.occupy(room)
-        is_free[room.start..room.end].fill(false)
+        expect is_free[spot.start..spot.end].all(free => free)
+        parking.occupy(spot)
+        is_free[spot.start..spot.end].fill(false)
       }
     }
   }
@@ -36,15 +37,15 @@ test "gives as much free room as it can, and spares scratch" (actions: List<Acti
 
 test "half of the room is kept for a block that slides, which can have all that's free" {
   var parking = Parking(drawn("aaaaa.", ".aaaaa", scratch: 11, resumable: true))
-  expect parking.room_for(99) == Span { start: 6, end: 12 }
-  expect parking.room_to_slide(99) == Span { start: 6, end: 17 }
-  parking.occupy(parking.room_for(99))
-  expect parking.room_for(99).size() == 0
-  expect parking.room_to_slide(99) == Span { start: 12, end: 17 }
+  expect parking.spot_for_cycle(99) == Span { start: 6, end: 12 }
+  expect parking.spot_for_slide(99) == Span { start: 6, end: 17 }
+  parking.occupy(parking.spot_for_cycle(99))
+  expect parking.spot_for_cycle(99).size() == 0
+  expect parking.spot_for_slide(99) == Span { start: 12, end: 17 }
 }
 
 test "nothing is kept if no block would slide faster through it" {
   (before, after) = each(("aabb", "bbaa"), ("aa.", ".aa"), ("aaaaa..", "..aaaaa"))
-  var parking = Parking(drawn(before, after, scratch: 11, resumable: true))
-  expect parking.room_for(99).size() == 11
+  parking = Parking(drawn(before, after, scratch: 11, resumable: true))
+  expect parking.spot_for_cycle(99).size() == 11
 }

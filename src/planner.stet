@@ -29,7 +29,7 @@ import ./migration { CopyLimit, Migration, Move }
 import ./parking { Parking }
 import ./program { Direction, Kind, Step }
 import ./rules
-import ./spans { Span, gaps, source_of, target_of }
+import ./spans { Span, gaps_in_old_layout, target_of }
 
 // The byte that belongs at `at` is now at `at - distance`.
 data Piece { target: Span, distance: Int, block: Size, is_parked: Bool = false }
@@ -48,10 +48,10 @@ fn Piece.lead(self, size: Int) -> Span {
 // Returns the part of the target that has to be free. The piece's holes are all in it.
 fn Piece.front(self) -> Span { @lead(@clearance()) }
 
-// For a piece that overlaps its target, returns the part of its source that lies outside it.
+// Returns what's free once the piece has gone, which is the part of its source outside its target.
 fn Piece.tail(self) -> Span {
-  start = if @distance > 0 { @target.start - @distance } else { @target.end }
-  Span { start, end: start + @clearance() }
+  edge = if @distance > 0 { @target.start } else { @target.end - @clearance() }
+  Span { start: edge - @distance, end: edge - @distance + @clearance() }
 }
 
 // The ways in which one plan for a migration can differ from another.
@@ -90,8 +90,7 @@ fn Planner.new(
     planner.add_piece(Piece { target: target_of(move), distance: move.to - move.from, block })
   }
 
-  sources = migration.by_source.map(index => source_of(migration.moves[index]))
-  for gap in gaps(sources, migration.region_size) { planner.vacate(gap) }
+  for gap in gaps_in_old_layout(migration) { planner.add_holes(gap) }
   planner
 }
 
@@ -154,17 +153,14 @@ fn Planner.fill(edit self, piece: Piece, hole: Span, part: Span) {
   from = part.start - piece.distance
   @add_step(if piece.is_parked { :unpark } else { :move }, from, part, piece.block)
   @cut(piece, part)
-
-  // If the piece slid over itself, that part of its source isn't free. But no piece wants it now,
-  // and a program that has such copies never parks on a target.
-  @vacate(Span { start: from, end: from + part.size() })
+  @vacate(Piece { ..piece, target: part }.tail())
 }
 
-// Parks the bytes at `from`, which are in this piece's way, in `room`.
-fn Planner.park(edit self, migration: Migration, piece: Piece, from: Int, room: Span) {
-  size = room.size()
-  @parking.occupy(room)
-  @add_step(:park, from, room, piece.block)
+// Parks the bytes at `from`, which are in this piece's way, in `spot`.
+fn Planner.park(edit self, migration: Migration, piece: Piece, from: Int, spot: Span) {
+  size = spot.size()
+  @parking.occupy(spot)
+  @add_step(:park, from, spot, piece.block)
   for block in migration.sources_in(from, from + size) {
     move = migration.moves[block]
     distance = move.to - move.from
@@ -176,7 +172,7 @@ fn Planner.park(edit self, migration: Migration, piece: Piece, from: Int, room: 
     @cut(@piece_from(part.start) else panic("only a piece can be in a piece's way"), part)
     @add_piece(Piece {
       target: part,
-      distance: distance + from - room.start,
+      distance: distance + from - spot.start,
       block,
       is_parked: true,
     })
@@ -205,10 +201,10 @@ fn Planner.obstacle_beside(self, piece: Piece, hole: Span) -> Span {
 // Returns whether it did. The hole may be empty.
 fn Planner.widen(edit self, migration: Migration, piece: Piece, hole: Span) -> Bool {
   obstacle = @obstacle_beside(piece, hole)
-  room = @parking.room_for(min(obstacle.size(), @widest_hole - hole.size()))
-  if room.size() == 0 or room.size() < min(obstacle.size(), hole.size()) { return false }
-  from = if obstacle.start == hole.end { hole.end } else { hole.start - room.size() }
-  @park(migration, piece, from, room)
+  spot = @parking.spot_for_cycle(min(obstacle.size(), @widest_hole - hole.size()))
+  if spot.size() == 0 or spot.size() < min(obstacle.size(), hole.size()) { return false }
+  from = if obstacle.start == hole.end { hole.end } else { hole.start - spot.size() }
+  @park(migration, piece, from, spot)
   true
 }
 
@@ -259,18 +255,18 @@ fn Planner.can_park_in_parts(
 // A direct step carries as many bytes as the piece's distance. Parking takes two steps, so it has
 // to carry more than twice that. It carries a multiple of that, or all that's left, so every park
 // saves a step. A park that can't go in parts is shortened to fit the copy limit.
-fn Planner.room_for_lead(edit self, moves: [Move], piece: Piece, rest: Piece) -> Span? {
+fn Planner.spot_for_lead(self, moves: [Move], piece: Piece, rest: Piece) -> Span? {
   stride = piece.clearance()
-  var room = @parking.room_to_slide(rest.target.size())
-  if room.size() < rest.target.size() { room.end -= room.size() % stride }
-  from = rest.lead(room.size()).start - piece.distance
+  var spot = @parking.spot_for_slide(rest.target.size())
+  if spot.size() < rest.target.size() { spot.end -= spot.size() % stride }
+  from = rest.lead(spot.size()).start - piece.distance
   if @copy_limit is some(limit)
-      and room.size() > limit
-      and not @can_park_in_parts(moves, piece, from, room.size(), limit) {
-    room.end = room.start + limit - limit % stride
+      and spot.size() > limit
+      and not @can_park_in_parts(moves, piece, from, spot.size(), limit) {
+    spot.end = spot.start + limit - limit % stride
   }
 
-  if room.size() > 2 * stride { room } else { none }
+  if spot.size() > 2 * stride { spot } else { none }
 }
 
 // Moves a piece that's in its own way, and whose front is free, a part at a time. Nothing else
@@ -279,10 +275,10 @@ fn Planner.slide(edit self, moves: [Move], piece: Piece) {
   @parking.occupy(piece.front())  // The bytes are going there, so they can't be parked there.
   var rest = piece
   while rest.target.size() > 0 {
-    room = @room_for_lead(moves, piece, rest)
-    part = rest.lead(room?.size() else rest.clearance())
+    spot = @spot_for_lead(moves, piece, rest)
+    part = rest.lead(spot?.size() else rest.clearance())
     from = part.start - piece.distance
-    if room is some(via) {
+    if spot is some(via) {
       @add_step(:park, from, via, piece.block)
       @add_step(:unpark, via.start, part, piece.block)
     } else {
@@ -357,11 +353,11 @@ fn copies_for(
 
 // Returns the README's figure for the most steps with no copy limit, if there is one. Blocks with
 // no cycle can have more room than this, but no hole of theirs is widened, so they need no figure.
-fn most_steps(migration: Migration, room_size: Int) -> Int? {
-  if migration.moves.size > 20 or room_size < 256 { return none }
+fn most_steps(migration: Migration, capacity: Int) -> Int? {
+  if migration.moves.size > 20 or capacity < 256 { return none }
   moving = migration.moves.filter(move => not move.is_in_place())
   factor = if migration.is_resumable { 20 } else { 10 }
-  factor * moving.size + factor * moving.sum(move => move.size) / room_size
+  factor * moving.size + factor * moving.sum(move => move.size) / capacity
 }
 
 // Returns the largest number that every offset and size is a multiple of.
@@ -376,7 +372,7 @@ fn alignment(migration: Migration) -> Int {
 fn sparing_tactics(migration: Migration, parking: Parking) -> List<Tactic> {
   var tactics = List<Tactic>()
   for share in 2..=6 {
-    widest_hole = (parking.room_size_for_cycles() / share).round_up(alignment(migration))
+    widest_hole = (parking.capacity_for_cycles() / share).round_up(alignment(migration))
     for takes_oldest in [true, false] { tactics.push(Tactic { widest_hole, takes_oldest }) }
   }
 
@@ -394,7 +390,7 @@ pub fn plan(migration: Migration) -> List<Step> uses nothing {
 
   var tactic = Tactic { widest_hole: migration.region_size }
   var copies = copies_for(migration, parking, tactic)
-  if most_steps(migration, parking.room_size) is some(most) and copies.size > most {
+  if most_steps(migration, parking.capacity) is some(most) and copies.size > most {
     for other in sparing_tactics(migration, parking) {
       other_copies = copies_for(migration, parking, other)
       if other_copies.size < copies.size { (tactic, copies) = (other, other_copies) }

@@ -1,12 +1,18 @@
 // A span is a stretch of addresses, from `start` up to `end`.
 import sorted
-import ./migration { Move }
+import ./migration { Migration, Move }
 
 pub data Span { start: Int, end: Int }
 
 pub fn Span.size(self) -> Int { @end - @start }
 
 pub fn Span.has(self, at: Int) -> Bool { @start <= at < @end }
+
+// Returns the addresses that are in both spans, if there are any.
+pub fn Span.overlap(self, other: Span) -> Span? {
+  common = Span { start: max(@start, other.start), end: min(@end, other.end) }
+  if common.size() > 0 { common } else { none }
+}
 
 pub spec fn is_in_any(spans: [Span], at: Int) -> Bool {
   any span in spans { span.start <= at < span.end }
@@ -43,6 +49,10 @@ pub fn gaps(spans: [Span], region_size: Int) -> List<Span> {
   found
 }
 
+pub fn gaps_in_old_layout(migration: Migration) -> List<Span> {
+  gaps(migration.by_source.map(index => source_of(migration.moves[index])), migration.region_size)
+}
+
 // Spans that don't overlap.
 pub type SpanSet { by_start: sorted.SortedMap<Int, Span> }
 
@@ -76,5 +86,4 @@ pub fn SpanSet.add(edit self, span: Span, bounds: Span) -> Span {
   joined
 }
 
-// Takes out the span that starts here, and returns it.
-pub fn SpanSet.remove(edit self, start: Int) -> Span? { @by_start.remove(start) }
+pub fn SpanSet.remove(edit self, span: Span) { _ = @by_start.remove(span.start) }
