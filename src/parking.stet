@@ -5,6 +5,9 @@
 // A slide's bytes are unparked at once, so they can also go anywhere else that's free at the time.
 //
 // A *space* is one of those areas, and a *spot* is the span in it that one park would take.
+//
+// Only `vacate` and `occupy` change what's free, or any answer. The questions take `edit self` just
+// to drop a heap's stale entries, since dropping those at every step slows long programs by 8%.
 import ./migration { Migration, Move, is_target }
 import ./spans { Span, SpanSet, gaps, gaps_in_old_layout, is_in_any, source_of, target_of }
 
@@ -13,8 +16,7 @@ const empty = Span { start: 0, end: 0 }
 type Space {
   bounds: Span,
   free: SpanSet = SpanSet(),
-  // The first entry is always in `free`. A later one may since have been joined or taken.
-  widest_first: Heap<Span> = Heap(),
+  widest_first: Heap<Span> = Heap(),  // An entry that's since been joined or taken is skipped.
 }
 
 fn is_wider(a: Span, b: Span) -> Bool { (-a.size(), a.start) < (-b.size(), b.start) }
@@ -40,17 +42,20 @@ fn Space.occupy(edit self, taken: Span) {
   @free.remove(free)
   @vacate(Span { start: free.start, end: inside.start })
   @vacate(Span { start: inside.end, end: free.end })
-
-  // If that was the first entry, drop it and any others that are out of date.
-  if @widest() != free { return }
-  while @widest_first.peek() is some(entry) and not @free.has(entry) { @widest_first.pop(is_wider) }
 }
 
 // Returns the widest stretch that's free, which may be empty.
-fn Space.widest(self) -> Span { @widest_first.peek() else empty }
+fn Space.widest(edit self) -> Span {
+  while @widest_first.peek() is some(entry) {
+    if @free.has(entry) { return entry }
+    @widest_first.pop(is_wider)
+  }
+
+  empty
+}
 
 // Returns the stretch that would be the widest if the reserve were free.
-fn Space.widest_with(self, reserve: Span?) -> Span {
+fn Space.widest_with(edit self, reserve: Span?) -> Span {
   var joined = reserve?.overlap(@bounds) else return @widest()
   if @free.last_before(joined.start) is some(below) and below.end == joined.start {
     joined.start = below.start
@@ -60,7 +65,8 @@ fn Space.widest_with(self, reserve: Span?) -> Span {
     joined.end = above.end
   }
 
-  if is_wider(joined, @widest()) { joined } else { @widest() }
+  other = @widest()
+  if is_wider(joined, other) { joined } else { other }
 }
 
 pub type Parking {
@@ -176,32 +182,34 @@ pub fn Parking.occupy(edit self, taken: Span) {
   if edit @anywhere is some(anywhere) { anywhere.occupy(taken) }
 }
 
-// Returns a spot for up to `size` bytes, at the start of the first choice that holds the most.
-fn best_spot(choices: [Span], size: Int) -> Span {
+// The widest stretch that's free in each space, from the first choice to the last. It's empty if
+// the space is full or can't be used.
+pub type Choices { stretches: [Span; 4] }
+
+// Returns a spot for as many of `size` bytes as there can be, in the first choice that holds them.
+pub fn Choices.best_spot(self, size: Int) -> Span {
   var spot = empty
-  for choice in choices {
-    held = min(size, choice.size())
+  for stretch in @stretches {
+    held = min(size, stretch.size())
     if held > spot.size() {
-      spot = Span { start: choice.start, end: choice.start + held }
+      spot = Span { start: stretch.start, end: stretch.start + held }
     }
   }
 
   spot
 }
 
-// Returns a spot outside the reserve for `size` bytes, or for as many as there can be, which may be
-// none. It spares scratch if it can.
-pub fn Parking.spot_for_cycle(self, size: Int) -> Span {
-  best_spot([@gap.widest(), @stretch?.widest() else empty, @scratch.widest()], size)
+// A cycle's bytes stay out of the reserve, and off every target.
+pub fn Parking.choices_for_cycle(edit self) -> Choices {
+  in_stretch = if edit @stretch is some(stretch) { stretch.widest() } else { empty }
+  Choices { stretches: [@gap.widest(), in_stretch, @scratch.widest(), empty] }
 }
 
-// Returns the best spot of all, for bytes that are unparked before anything else moves.
-pub fn Parking.spot_for_slide(self, size: Int) -> Span {
-  choices = [
-    @gap.widest_with(@reserve),
-    @stretch?.widest_with(@reserve) else empty,
-    @scratch.widest_with(@reserve),
-    @anywhere?.widest() else empty,
-  ]
-  best_spot(choices, size)
+// A slide's bytes are unparked before anything else moves, so they can go anywhere that's free.
+pub fn Parking.choices_for_slide(edit self) -> Choices {
+  in_gap = @gap.widest_with(@reserve)
+  in_stretch = if edit @stretch is some(stretch) { stretch.widest_with(@reserve) } else { empty }
+  in_scratch = @scratch.widest_with(@reserve)
+  in_region = if edit @anywhere is some(anywhere) { anywhere.widest() } else { empty }
+  Choices { stretches: [in_gap, in_stretch, in_scratch, in_region] }
 }

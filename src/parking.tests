@@ -18,7 +18,7 @@ test "gives as much free room as it can, and spares scratch" (actions: List<Acti
       }
       :park(size) => {
         (in_gap, in_scratch) = (longest_run(is_free[1..7]), longest_run(is_free[8..]))
-        spot = parking.spot_for_cycle(size)
+        spot = parking.choices_for_cycle().best_spot(size)
         expect spot.size() == min(size, max(in_gap, in_scratch))
         if spot.size() == 0 { continue }
         expect if in_gap >= spot.size() {
@@ -37,15 +37,15 @@ test "gives as much free room as it can, and spares scratch" (actions: List<Acti
 
 test "half of the room is kept for a block that slides, which can have all that's free" {
   var parking = Parking(drawn("aaaaa.", ".aaaaa", scratch: 11, resumable: true))
-  expect parking.spot_for_cycle(99) == Span { start: 6, end: 12 }
-  expect parking.spot_for_slide(99) == Span { start: 6, end: 17 }
-  parking.occupy(parking.spot_for_cycle(99))
-  expect parking.spot_for_cycle(99).size() == 0
-  expect parking.spot_for_slide(99) == Span { start: 12, end: 17 }
+  expect parking.choices_for_cycle().best_spot(99) == Span { start: 6, end: 12 }
+  expect parking.choices_for_slide().best_spot(99) == Span { start: 6, end: 17 }
+  parking.occupy(parking.choices_for_cycle().best_spot(99))
+  expect parking.choices_for_cycle().best_spot(99).size() == 0
+  expect parking.choices_for_slide().best_spot(99) == Span { start: 12, end: 17 }
 }
 
 test "nothing is kept if no block would slide faster through it" {
   (before, after) = each(("aabb", "bbaa"), ("aa.", ".aa"), ("aaaaa..", "..aaaaa"))
-  parking = Parking(drawn(before, after, scratch: 11, resumable: true))
-  expect parking.spot_for_cycle(99).size() == 11
+  var parking = Parking(drawn(before, after, scratch: 11, resumable: true))
+  expect parking.choices_for_cycle().best_spot(99).size() == 11
 }

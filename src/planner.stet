@@ -26,7 +26,7 @@
 import sorted
 import ./holes { Holes }
 import ./migration { CopyLimit, Migration, Move }
-import ./parking { Parking }
+import ./parking { Choices, Parking }
 import ./program { Direction, Kind, Step }
 import ./rules
 import ./spans { Span, gaps_in_old_layout, target_of }
@@ -201,7 +201,7 @@ fn Planner.obstacle_beside(self, piece: Piece, hole: Span) -> Span {
 // Returns whether it did. The hole may be empty.
 fn Planner.widen(edit self, migration: Migration, piece: Piece, hole: Span) -> Bool {
   obstacle = @obstacle_beside(piece, hole)
-  spot = @parking.spot_for_cycle(min(obstacle.size(), @widest_hole - hole.size()))
+  spot = @parking.choices_for_cycle().best_spot(min(obstacle.size(), @widest_hole - hole.size()))
   if spot.size() == 0 or spot.size() < min(obstacle.size(), hole.size()) { return false }
   from = if obstacle.start == hole.end { hole.end } else { hole.start - spot.size() }
   @park(migration, piece, from, spot)
@@ -255,9 +255,15 @@ fn Planner.can_park_in_parts(
 // A direct step carries as many bytes as the piece's distance. Parking takes two steps, so it has
 // to carry more than twice that. It carries a multiple of that, or all that's left, so every park
 // saves a step. A park that can't go in parts is shortened to fit the copy limit.
-fn Planner.spot_for_lead(self, moves: [Move], piece: Piece, rest: Piece) -> Span? {
+fn Planner.spot_for_lead(
+  self,
+  moves: [Move],
+  choices: Choices,
+  piece: Piece,
+  rest: Piece,
+) -> Span? {
   stride = piece.clearance()
-  var spot = @parking.spot_for_slide(rest.target.size())
+  var spot = choices.best_spot(rest.target.size())
   if spot.size() < rest.target.size() { spot.end -= spot.size() % stride }
   from = rest.lead(spot.size()).start - piece.distance
   if @copy_limit is some(limit)
@@ -273,9 +279,10 @@ fn Planner.spot_for_lead(self, moves: [Move], piece: Piece, rest: Piece) -> Span
 // moves meanwhile, so the steps that it takes make no difference to the rest of the plan.
 fn Planner.slide(edit self, moves: [Move], piece: Piece) {
   @parking.occupy(piece.front())  // The bytes are going there, so they can't be parked there.
+  choices = @parking.choices_for_slide()
   var rest = piece
   while rest.target.size() > 0 {
-    spot = @spot_for_lead(moves, piece, rest)
+    spot = @spot_for_lead(moves, choices, piece, rest)
     part = rest.lead(spot?.size() else rest.clearance())
     from = part.start - piece.distance
     if spot is some(via) {
