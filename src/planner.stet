@@ -1,9 +1,7 @@
 // Orders the copies of a migration.
 //
-// A *piece* is a stretch of one block that hasn't reached its target, and a *hole* is a stretch of
-// a piece's target that's free. Filling a hole frees the place that its bytes came from, which may
-// open more holes. So the planner only ever follows holes, and never searches for a move. Pieces
-// and holes are both named by target addresses.
+// Filling a hole frees the place that its bytes came from, which may open more holes. So the
+// planner only ever follows holes, and never searches for a move.
 //
 // Whenever a piece can go whole, it does. So when none can, every block that's left has another in
 // its way, and bytes may be parked. A narrow hole would take a step for every few bytes, so it's
@@ -23,36 +21,12 @@
 //
 // If there's a copy limit, the copies are cut into parts at the end. Only a slide looks at the
 // limit before that, since not all of its parks can be cut.
-import sorted
-import ./holes { Holes }
+import ./backlog { Backlog, Piece }
 import ./migration { CopyLimit, Migration, Move }
 import ./parking { Choices, Parking }
-import ./program { Direction, Kind, Step }
+import ./program { Step }
 import ./rules
-import ./spans { Span, gaps_in_old_layout, target_of }
-
-// The byte that belongs at `at` is now at `at - distance`.
-data Piece { target: Span, distance: Int, block: Size, is_parked: Bool = false }
-
-// Returns how much of the target has to be free for the piece to go in one copy. If the piece
-// overlaps its target, only the part that it doesn't lie on can be free, and it slides over the
-// rest.
-fn Piece.clearance(self) -> Int { min(@target.size(), @distance.abs()) }
-
-// Returns `size` bytes of the target, at the end that the piece moves toward.
-fn Piece.lead(self, size: Int) -> Span {
-  start = if @distance > 0 { @target.end - size } else { @target.start }
-  Span { start, end: start + size }
-}
-
-// Returns the part of the target that has to be free. The piece's holes are all in it.
-fn Piece.front(self) -> Span { @lead(@clearance()) }
-
-// Returns what's free once the piece has gone, which is the part of its source outside its target.
-fn Piece.tail(self) -> Span {
-  edge = if @distance > 0 { @target.start } else { @target.end - @clearance() }
-  Span { start: edge - @distance, end: edge - @distance + @clearance() }
-}
+import ./spans { Span }
 
 // The ways in which one plan for a migration can differ from another.
 data Tactic {
@@ -62,8 +36,7 @@ data Tactic {
 
 type Planner {
   parking: Parking,
-  pieces: sorted.SortedMap<Int, Piece> = sorted.SortedMap.new(),  // By the target's end.
-  holes: Holes,
+  backlog: Backlog,
   widest_hole: Int,
   copy_limit: CopyLimit?,
   steps: List<Step> = [],
@@ -73,86 +46,18 @@ type Planner {
 // byte.
 pub type Impossible {}
 
-fn safe_direction(from: Int, to: Int, size: Int) -> Direction {
-  if from < to < from + size { :backward } else { :forward }
-}
-
-fn Planner.new(
-  migration: Migration,
-  take parking: Parking,
-  tactic: Tactic,
-  copy_limit: CopyLimit?,
-) -> Planner {
-  holes = Holes(migration.is_resumable, tactic.takes_oldest)
-  var planner = Planner { parking, holes, widest_hole: tactic.widest_hole, copy_limit }
-  for block, move in migration.moves {
-    if move.is_in_place() { continue }
-    planner.add_piece(Piece { target: target_of(move), distance: move.to - move.from, block })
-  }
-
-  for gap in gaps_in_old_layout(migration) { planner.add_holes(gap) }
-  planner
-}
-
-fn Planner.add_piece(edit self, piece: Piece) { _ = @pieces.put(piece.target.end, piece) }
-
-// Returns the first piece whose target has a byte at or above `at`.
-fn Planner.piece_from(self, at: Int) -> Piece? {
-  var later = @pieces.iter().greater_than(at)
-  (try later.next()).value
-}
-
-// Takes `part` out of a piece, and keeps what's on either side of it.
-fn Planner.cut(edit self, piece: Piece, part: Span) {
-  if part.end < piece.target.end {
-    @add_piece(Piece { ..piece, target: Span { start: part.end, end: piece.target.end } })
-  } else {
-    _ = @pieces.remove(piece.target.end)
-  }
-
-  if piece.target.start < part.start {
-    @add_piece(Piece { ..piece, target: Span { start: piece.target.start, end: part.start } })
-  }
-}
-
 // Notes that these addresses have become free.
 fn Planner.vacate(edit self, freed: Span) {
   @parking.vacate(freed)
-  @add_holes(freed)
-}
-
-fn Planner.add_holes(edit self, freed: Span) {
-  var at = freed.start
-  while at < freed.end and @piece_from(at) is some(piece) and piece.target.start < freed.end {
-    start = max(at, piece.target.start)
-    at = min(freed.end, piece.target.end)
-    @holes.add(Span { start, end: at }, piece.target, piece.clearance())
-  }
-}
-
-// Cutting `part` out of a piece can split a hole, or leave it as all that a piece needs. So this
-// adds the holes that touch it afresh.
-fn Planner.refresh_holes(edit self, part: Span) {
-  var below = part.end + 1
-  while @holes.open.last_before(below) is some(hole) and part.start <= hole.end {
-    @holes.remove(hole)
-    @add_holes(hole)
-    below = hole.start
-  }
-}
-
-fn Planner.add_step(edit self, kind: Kind, from: Int, to: Span, block: Size) {
-  direction = safe_direction(from, to.start, to.size())
-  @steps.push(Step { kind, direction, from, to: to.start, size: to.size(), block })
+  @backlog.add_holes(freed)
 }
 
 // Takes `part` of a piece to its target, which fills the hole.
 fn Planner.fill(edit self, piece: Piece, hole: Span, part: Span) {
-  @holes.remove(hole)
   @parking.occupy(hole)
   from = part.start - piece.distance
-  @add_step(if piece.is_parked { :unpark } else { :move }, from, part, piece.block)
-  @cut(piece, part)
+  @steps.push(piece.step(if piece.is_parked { :unpark } else { :move }, from, part))
+  @backlog.note_arrival(piece, hole, part)
   @vacate(Piece { ..piece, target: part }.tail())
 }
 
@@ -160,7 +65,7 @@ fn Planner.fill(edit self, piece: Piece, hole: Span, part: Span) {
 fn Planner.park(edit self, migration: Migration, piece: Piece, from: Int, spot: Span) {
   size = spot.size()
   @parking.occupy(spot)
-  @add_step(:park, from, spot, piece.block)
+  @steps.push(piece.step(:park, from, spot))
   for block in migration.sources_in(from, from + size) {
     move = migration.moves[block]
     distance = move.to - move.from
@@ -169,38 +74,21 @@ fn Planner.park(edit self, migration: Migration, piece: Piece, from: Int, spot: 
       end: min(from + size, move.from + move.size) + distance,
     }
 
-    @cut(@piece_from(part.start) else panic("only a piece can be in a piece's way"), part)
-    @add_piece(Piece {
+    @backlog.note_park(Piece {
       target: part,
       distance: distance + from - spot.start,
       block,
       is_parked: true,
     })
-
-    @refresh_holes(part)
   }
 
   @vacate(Span { start: from, end: from + size })
 }
 
-// Returns the bytes on one side of a hole that are in the piece's way, as far as the next hole. It
-// takes the side that has fewer, if both have some.
-fn Planner.obstacle_beside(self, piece: Piece, hole: Span) -> Span {
-  front = piece.front()
-  var below = Span { start: front.start, end: hole.start }
-  var above = Span { start: hole.end, end: front.end }
-  if @holes.open.last_before(hole.start) is some(other) {
-    below.start = max(below.start, other.end)
-  }
-
-  if @holes.open.first_from(hole.end) is some(other) { above.end = min(above.end, other.start) }
-  if below.size() == 0 or 0 < above.size() <= below.size() { above } else { below }
-}
-
 // Parks bytes beside a hole, if that clears the whole obstacle or at least doubles the hole.
 // Returns whether it did. The hole may be empty.
 fn Planner.widen(edit self, migration: Migration, piece: Piece, hole: Span) -> Bool {
-  obstacle = @obstacle_beside(piece, hole)
+  obstacle = @backlog.obstacle_beside(piece, hole)
   spot = @parking.choices_for_cycle().best_spot(min(obstacle.size(), @widest_hole - hole.size()))
   if spot.size() == 0 or spot.size() < min(obstacle.size(), hole.size()) { return false }
   from = if obstacle.start == hole.end { hole.end } else { hole.start - spot.size() }
@@ -208,23 +96,12 @@ fn Planner.widen(edit self, migration: Migration, piece: Piece, hole: Span) -> B
   true
 }
 
-// Says whether no piece has a byte in its way in `start..end`.
-fn Planner.is_clear(self, start: Int, end: Int) -> Bool {
-  var at = start
-  while at < end and @piece_from(at) is some(piece) and piece.target.start < end {
-    hole = Span { start: max(at, piece.target.start), end: min(end, piece.target.end) }
-    if not @holes.open.has(hole) { return false }
-    at = hole.end
-  }
-
-  true
-}
-
 // Says whether these bytes are all that's in some block's way.
 fn Planner.would_free_a_block(self, moves: [Move], leaving: Span) -> Bool {
   for move in moves[moves.partition_point(move => move.to + move.size <= leaving.start)..] {
     if move.to >= leaving.end { break }
-    if @is_clear(move.to, leaving.start) and @is_clear(leaving.end, move.to + move.size) {
+    if @backlog.is_clear(move.to, leaving.start)
+        and @backlog.is_clear(leaving.end, move.to + move.size) {
       return true
     }
   }
@@ -286,24 +163,23 @@ fn Planner.slide(edit self, moves: [Move], piece: Piece) {
     part = rest.lead(spot?.size() else rest.clearance())
     from = part.start - piece.distance
     if spot is some(via) {
-      @add_step(:park, from, via, piece.block)
-      @add_step(:unpark, via.start, part, piece.block)
+      @steps.push(piece.step(:park, from, via))
+      @steps.push(piece.step(:unpark, via.start, part))
     } else {
-      @add_step(:move, from, part, piece.block)
+      @steps.push(piece.step(:move, from, part))
     }
 
     if piece.distance > 0 { rest.target.end = part.start } else { rest.target.start = part.end }
   }
 
-  @holes.remove(piece.front())
-  @cut(piece, piece.target)
+  @backlog.note_arrival(piece, piece.front(), piece.target)
   @vacate(piece.tail())
 }
 
 // Fills every hole that there is, and those that this opens.
 fn Planner.fill_holes(edit self, migration: Migration) {
-  while @holes.next() is some(hole) {
-    piece = @piece_from(hole.start) else panic("every hole is in a piece")
+  while @backlog.next_hole() is some(hole) {
+    piece = @backlog.piece_from(hole.start) else panic("every hole is in a piece")
     if hole.size() < piece.clearance() {
       if not @widen(migration, piece, hole) { @fill(piece, hole, hole) }
     } else if migration.is_resumable and hole.size() < piece.target.size() {
@@ -337,15 +213,17 @@ fn copies_for(
   tactic: Tactic,
   copy_limit: CopyLimit? = none,
 ) -> List<Step> {
-  var planner = Planner(migration, parking, tactic, copy_limit)
-  var widest_first = planner.pieces.values()
+  backlog = Backlog(migration, tactic.takes_oldest)
+  var planner = Planner { parking, backlog, widest_hole: tactic.widest_hole, copy_limit }
+  var widest_first = planner.backlog.all_pieces()
   planner.fill_holes(migration)
 
   // A wide hole carries more bytes in each step, so the blocks that need the most room go first.
   widest_first.sort_by_int(piece => -piece.clearance())
   for block in widest_first {
     target = block.target
-    while planner.piece_from(target.start) is some(piece) and piece.target.start < target.end {
+    while planner.backlog.piece_from(target.start) is some(piece)
+        and piece.target.start < target.end {
       edge = if piece.distance > 0 { piece.target.end } else { piece.target.start }
       if not planner.widen(migration, piece, Span { start: edge, end: edge }) {
         panic("a piece needs some room, and there is some")
