@@ -1,5 +1,6 @@
 import random
 import ./layout
+import ./migration { Move }
 import ./model
 import ./program
 import ./samples {

@@ -11,7 +11,7 @@ pub fn Span.has(self, at: Int) -> Bool { @start <= at < @end }
 // Returns the addresses that are in both spans, if there are any.
 pub fn Span.overlap(self, other: Span) -> Span? {
   common = Span { start: max(@start, other.start), end: min(@end, other.end) }
-  if common.size() > 0 { common } else { none }
+  if common.start < common.end { common } else { none }
 }
 
 pub spec fn is_in_any(spans: [Span], at: Int) -> Bool {
