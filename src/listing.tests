@@ -2,7 +2,7 @@ import ./layout
 import ./locator
 import ./planner
 import ./program { Direction, Kind }
-import ./samples { drawn, random_migration, with_limit }
+import ./samples { pictured, random_migration, with_limit }
 import ./verifier
 
 fn listing(migration: Migration) -> Text {
@@ -12,7 +12,7 @@ fn listing(migration: Migration) -> Text {
 }
 
 test "lists the obstructions, the steps and the cost" {
-  expect listing(drawn("zaaabccdd.", "zbccaaa.dd", scratch: 4)) == """
+  expect listing(pictured("zaaabccdd.", "zbccaaa.dd", scratch: 4)) == """
     # region 10 bytes, scratch allowance 4 bytes
     # z stays at 0
     # b goes from 4 to 1, obstructed by a
@@ -33,12 +33,12 @@ test "lists the obstructions, the steps and the cost" {
 }
 
 test "the scratch used is the most that's ever needed, though the last park is smaller" {
-  text = listing(drawn("aaabbb", "bbbaaa", scratch: 2))
+  text = listing(pictured("aaabbb", "bbbaaa", scratch: 2))
   expect text.contains("\n# parked: 3 bytes\n# scratch used: 2 bytes\n")
 }
 
 test "bytes that are parked in a gap use no scratch" {
-  text = listing(drawn("aabb..", "bbaa..", scratch: 9))
+  text = listing(pictured("aabb..", "bbaa..", scratch: 9))
   expect text.contains("\n# parked: 2 bytes\n# scratch used: 0 bytes\n")
 }
 
@@ -112,7 +112,7 @@ test "the heading gives each block's offsets, and the blocks in its way" (seed: 
   }
 }
 
-expect listing(drawn("a.", ".a")).contains("\n# cost: 1 byte in 1 step\n")
+expect listing(pictured("a.", ".a")).contains("\n# cost: 1 byte in 1 step\n")
 
 test "a long listing loses nothing between its parts" {
   before = layout.parse("region 2000\na 0 1000\nb 1000 1000")

@@ -1,6 +1,6 @@
 import ./model
 import ./planner
-import ./samples { drawn, random_migration, with_limit }
+import ./samples { pictured, random_migration, with_limit }
 import ./verifier
 
 fn planned(migration: Migration) -> Verified { verifier.verify(migration, planner.plan(migration)) }
@@ -12,7 +12,7 @@ fn places_after(verified: Verified, count: Size) -> List<List<(Int, Int, Int)>> 
 }
 
 test "a block is in one piece before and after it slides, and in two between" {
-  verified = planned(drawn("aaa.", ".aaa", resumable: true))
+  verified = planned(pictured("aaa.", ".aaa", resumable: true))
   expect places_after(verified, 0) == [[(0, 3, 0)]]
   expect places_after(verified, 2) == [[(0, 1, 0), (1, 2, 2)]]
   expect places_after(verified, 3) == [[(0, 3, 1)]]
@@ -66,7 +66,7 @@ test "with a copy limit, the places are right after every part" (seed: Int) {
 }
 
 test "the check refuses places that miss a byte, repeat one or give the wrong one" {
-  verified = planned(drawn("aaa.", ".aaa", resumable: true))
+  verified = planned(pictured("aaa.", ".aaa", resumable: true))
   (move, memory) = (verified.migration.moves[0], verified.memory_after(2))
   (low, high) = (Place { offset: 0, size: 1, address: 0 }, Place { offset: 1, size: 2, address: 2 })
   expect hold_the_block([low, high], move, verified.migration, memory)

@@ -1,7 +1,7 @@
-import ./samples { drawn, random_migration }
+import ./samples { pictured, random_migration }
 
 test "pairs blocks by name" {
-  expect drawn("aab.c", "b.aac").moves == [
+  expect pictured("aab.c", "b.aac").moves == [
     Move { name: "b", from: 2, to: 0, size: 1 },
     Move { name: "a", from: 0, to: 2, size: 2 },
     Move { name: "c", from: 4, to: 4, size: 1 },
@@ -9,7 +9,7 @@ test "pairs blocks by name" {
 }
 
 fn mismatch(before: Str, after: Str) -> Mismatch? {
-  _ = drawn(before, after) catch Mismatch(reason) { return reason }
+  _ = pictured(before, after) catch Mismatch(reason) { return reason }
   none
 }
 

@@ -1,5 +1,5 @@
 import ./model { longest_run }
-import ./samples { drawn }
+import ./samples { pictured }
 
 type Small = Int where 1 <= it <= 9
 type Address = Int where 0 <= it < 20
@@ -7,7 +7,7 @@ type Action = park(Small) | vacate(Address)
 
 test "gives as much free room as it can, and spares scratch" (actions: List<Action>) {
   // The gap is 1..7, and all of it is taken to begin with. Scratch is 8..20.
-  var parking = Parking(drawn("ab......", "a......b", scratch: 12))
+  var parking = Parking(pictured("ab......", "a......b", scratch: 12))
   parking.occupy(Span { start: 2, end: 7 })
   var is_free = List.filled_by(20, at => at >= 8)
   for action in actions {
@@ -36,7 +36,7 @@ test "gives as much free room as it can, and spares scratch" (actions: List<Acti
 }
 
 test "half of the room is kept for a block that slides, which can have all that's free" {
-  var parking = Parking(drawn("aaaaa.", ".aaaaa", scratch: 11, resumable: true))
+  var parking = Parking(pictured("aaaaa.", ".aaaaa", scratch: 11, resumable: true))
   expect parking.choices_for_cycle().best_spot(99) == Span { start: 6, end: 12 }
   expect parking.choices_for_slide().best_spot(99) == Span { start: 6, end: 17 }
   parking.occupy(parking.choices_for_cycle().best_spot(99))
@@ -46,6 +46,6 @@ test "half of the room is kept for a block that slides, which can have all that'
 
 test "nothing is kept if no block would slide faster through it" {
   (before, after) = each(("aabb", "bbaa"), ("aa.", ".aa"), ("aaaaa..", "..aaaaa"))
-  var parking = Parking(drawn(before, after, scratch: 11, resumable: true))
+  var parking = Parking(pictured(before, after, scratch: 11, resumable: true))
   expect parking.choices_for_cycle().best_spot(99).size() == 11
 }

@@ -1,10 +1,10 @@
 import random
-import ./layout
+import ./layout { Block }
 import ./migration { Move }
 import ./model
 import ./program
 import ./samples {
-  acyclic_migration, awkward_migration, drawn, filled_with, gathering, gathering_migration,
+  acyclic_migration, awkward_migration, pictured, packed, gathering, gathering_migration, layout_of,
   ordinary_migration, random_migration, sliding_migration, with_limit, with_room_of_either_kind,
 }
 import ./verifier
@@ -15,34 +15,34 @@ fn outline(migration: Migration) -> List<Text> {
     .map(step => "{step.kind.name} {step.from} {step.to} {step.size} {step.direction.name}")
 }
 
-expect outline(drawn("aa.b", "aa.b")).is_empty()
-expect outline(drawn("", "")).is_empty()
+expect outline(pictured("aa.b", "aa.b")).is_empty()
+expect outline(pictured("", "")).is_empty()
 
 test "a block slides over itself in one copy, in the safe direction" {
-  expect outline(drawn("aaaa.", ".aaaa")) == ["move 0 1 4 backward"]
-  expect outline(drawn(".aaaa", "aaaa.")) == ["move 1 0 4 forward"]
+  expect outline(pictured("aaaa.", ".aaaa")) == ["move 0 1 4 backward"]
+  expect outline(pictured(".aaaa", "aaaa.")) == ["move 1 0 4 forward"]
 }
 
 test "in a resumable program, a block slides its distance at a time, from its leading end" {
-  expect outline(drawn("aaaaa..", "..aaaaa", resumable: true))
+  expect outline(pictured("aaaaa..", "..aaaaa", resumable: true))
     == ["move 3 5 2 forward", "move 1 3 2 forward", "move 0 2 1 forward"]
-  expect outline(drawn("..aaaaa", "aaaaa..", resumable: true))
+  expect outline(pictured("..aaaaa", "aaaaa..", resumable: true))
     == ["move 2 0 2 forward", "move 4 2 2 forward", "move 6 4 1 forward"]
 }
 
 test "a sliding block is parked just when that saves steps" {
-  expect outline(drawn("aaaa..", "..aaaa", scratch: 9, resumable: true))
+  expect outline(pictured("aaaa..", "..aaaa", scratch: 9, resumable: true))
     == ["move 2 4 2 forward", "move 0 2 2 forward"]
-  expect outline(drawn("aaaaa..", "..aaaaa", scratch: 9, resumable: true))
+  expect outline(pictured("aaaaa..", "..aaaaa", scratch: 9, resumable: true))
     == ["park 0 7 5 forward", "unpark 7 2 5 forward"]
-  expect outline(drawn("..aaaaaaa", "aaaaaaa..", scratch: 6, resumable: true))
+  expect outline(pictured("..aaaaaaa", "aaaaaaa..", scratch: 6, resumable: true))
     == ["park 2 9 6 forward", "unpark 9 0 6 forward", "move 8 6 1 forward"]
-  expect outline(drawn("..aaaaaaaa", "aaaaaaaa..", scratch: 5, resumable: true))
+  expect outline(pictured("..aaaaaaaa", "aaaaaaaa..", scratch: 5, resumable: true))
     .all(line => line.starts_with("move"))
 }
 
 test "a slide is finished before the block that it makes way for goes" {
-  expect outline(drawn("baaaaaa..c..", ".baaaaaa.c..", scratch: 3, resumable: true)) == [
+  expect outline(pictured("baaaaaa..c..", ".baaaaaa.c..", scratch: 3, resumable: true)) == [
     "park 4 12 3 forward",
     "unpark 12 5 3 forward",
     "park 1 12 3 forward",
@@ -52,12 +52,12 @@ test "a slide is finished before the block that it makes way for goes" {
 }
 
 test "a move comes after those that obstruct it" {
-  expect outline(drawn("aabbcc.", ".aabbcc"))
+  expect outline(pictured("aabbcc.", ".aabbcc"))
     == ["move 4 5 2 backward", "move 2 3 2 backward", "move 0 1 2 backward"]
 }
 
 test "a block isn't cut if waiting will clear its whole target" {
-  expect outline(drawn("aaa.bc.d..", "...aaabcd."))
+  expect outline(pictured("aaa.bc.d..", "...aaabcd."))
     == ["move 4 6 1 forward", "move 7 8 1 forward", "move 5 7 1 forward", "move 0 3 3 forward"]
 }
 
@@ -74,51 +74,51 @@ test "a wide hole isn't threaded through a large block while a narrow one waits"
 }
 
 test "blocks that obstruct each other go in pieces, if that needs no parking" {
-  expect outline(drawn("aabb.", ".bbaa"))
+  expect outline(pictured("aabb.", ".bbaa"))
     == ["move 1 4 1 forward", "move 2 1 2 forward", "move 0 3 1 forward"]
 }
 
 test "a narrow hole is widened, if parking clears what's beside it or doubles it" {
-  expect outline(drawn("aaaabbbb.", ".bbbbaaaa", scratch: 3))[0] == "park 5 9 3 forward"
-  expect outline(drawn("aaaabbbb.", ".bbbbaaaa", scratch: 1))[0] == "park 7 9 1 forward"
-  expect outline(drawn("aaaabbbb...", "...bbbbaaaa", scratch: 1))[0] == "park 7 11 1 forward"
+  expect outline(pictured("aaaabbbb.", ".bbbbaaaa", scratch: 3))[0] == "park 5 9 3 forward"
+  expect outline(pictured("aaaabbbb.", ".bbbbaaaa", scratch: 1))[0] == "park 7 9 1 forward"
+  expect outline(pictured("aaaabbbb...", "...bbbbaaaa", scratch: 1))[0] == "park 7 11 1 forward"
 }
 
 test "a hole is filled as it is, if parking would add little to it" {
-  expect outline(drawn("aaaaabbbbb...", "...bbbbbaaaaa", scratch: 1))[0] == "move 2 10 3 forward"
+  expect outline(pictured("aaaaabbbbb...", "...bbbbbaaaaa", scratch: 1))[0] == "move 2 10 3 forward"
 }
 
 test "a cycle is broken in a gap if that's wide enough, and otherwise in the wider space" {
-  expect outline(drawn("aabb..", "bbaa..", scratch: 9))
+  expect outline(pictured("aabb..", "bbaa..", scratch: 9))
     == ["park 0 4 2 forward", "move 2 0 2 forward", "unpark 4 2 2 forward"]
-  expect outline(drawn("aabb.", "bbaa.", scratch: 2))
+  expect outline(pictured("aabb.", "bbaa.", scratch: 2))
     == ["park 0 5 2 forward", "move 2 0 2 forward", "unpark 5 2 2 forward"]
 }
 
 test "bytes are parked in the widest gap, wherever it is" {
-  expect outline(drawn("...aabb.c..", "...bbaa.c.."))[0] == "park 3 0 2 forward"
-  expect outline(drawn("..c...aabb.", "..c...bbaa."))[0] == "park 6 3 2 forward"
-  expect outline(drawn(".aabb..c...", ".bbaa..c..."))[0] == "park 1 8 2 forward"
+  expect outline(pictured("...aabb.c..", "...bbaa.c.."))[0] == "park 3 0 2 forward"
+  expect outline(pictured("..c...aabb.", "..c...bbaa."))[0] == "park 6 3 2 forward"
+  expect outline(pictured(".aabb..c...", ".bbaa..c..."))[0] == "park 1 8 2 forward"
 }
 
 test "scratch is spared if it would hold no more than the gap" {
-  expect outline(drawn("aabb.", "bbaa.", scratch: 1))[0] == "park 0 4 1 forward"
+  expect outline(pictured("aabb.", "bbaa.", scratch: 1))[0] == "park 0 4 1 forward"
 }
 
 test "only what's in the way is parked, however much room there is" {
-  expect outline(drawn("abbbbbb", "bbbbbba", scratch: 99))
+  expect outline(pictured("abbbbbb", "bbbbbba", scratch: 99))
     == ["park 0 7 1 forward", "move 1 0 6 forward", "unpark 7 6 1 forward"]
-  expect outline(drawn("bbbbbbac", "cabbbbbb", scratch: 99))
+  expect outline(pictured("bbbbbbac", "cabbbbbb", scratch: 99))
     == ["park 6 8 2 forward", "move 0 2 6 backward", "unpark 9 0 1 forward", "unpark 8 1 1 forward"]
 }
 
 test "one park can carry several blocks" {
-  expect outline(drawn("abccc", "cccba", scratch: 2))
+  expect outline(pictured("abccc", "cccba", scratch: 2))
     == ["park 0 5 2 forward", "move 2 0 3 forward", "unpark 6 3 1 forward", "unpark 5 4 1 forward"]
 }
 
 test "blocks that are larger than the room go through it a part at a time" {
-  expect outline(drawn("aaabbb", "bbbaaa", scratch: 2)) == [
+  expect outline(pictured("aaabbb", "bbbaaa", scratch: 2)) == [
     "park 0 6 2 forward",
     "move 3 0 2 forward",
     "unpark 6 3 2 forward",
@@ -140,7 +140,7 @@ test "a large block that has to slide a few bytes isn't moved a few bytes at a t
   expect outline(Migration(before, after, 8192)).size <= 20
 }
 
-expect plan(drawn("ab", "ba")) fails Impossible {}
+expect plan(pictured("ab", "ba")) fails Impossible {}
 
 // A park goes in a widest gap, unless it's more than the room that's free there. A resumable
 // program may also use what's free in both layouts, and keep the top half of that for slides. A
@@ -219,7 +219,9 @@ test "every rearrangement of a few small blocks keeps every rule" {
   resumable = each(false, true)
   pictures = arrangements(parts)
   for before in pictures {
-    for after in pictures { expect_a_good_plan(drawn(before, after, scratch, resumable)) }
+    for after in pictures {
+      expect_a_good_plan(pictured(before, after, scratch, resumable))
+    }
   }
 }
 
@@ -270,7 +272,7 @@ test "ordinary layouts take few steps, and cost within 10% of the bytes that mov
 
 test "records and checksums that are gathered in front of a log keep to the figure" {
   (was, now) = gathering(8, 512, 4, 1 << 20)
-  (before, after) = (filled_with(was), filled_with(now))
+  (before, after) = (packed(was), packed(now))
   expect outline(Migration(before, after, 4096)).size <= 2810
   expect outline(Migration(before, after, 4096, copy_limit: 4096)).size <= 3593
 }
@@ -279,7 +281,7 @@ test "they keep to the resumable figure, though room is held back for a small sl
   var (was, now) = gathering(7, 512, 4, 1 << 20)
   was.extend([("id", 64), ("tag", 4)])
   now.extend([("tag", 4), ("id", 64)])
-  (before, after) = (filled_with(was), filled_with(now))
+  (before, after) = (packed(was), packed(now))
   expect outline(Migration(before, after, 7168, is_resumable: true)).size <= 3375
   expect outline(Migration(before, after, 7168, is_resumable: true, copy_limit: 65536)).size <= 3424
 }
@@ -320,7 +322,7 @@ test "a program is short, though it isn't with holes that take all of the room o
   ]
   order = [11, 5, 15, 13, 3, 9, 17, 7, 18, 16, 6, 2, 4, 14, 19, 12, 10, 8, 1, 0]
   blocks = List<(Text, Int)>.filled_by(sizes.size, i => ("b{i}", sizes[i]))
-  _ = short_plan(Migration(filled_with(blocks), filled_with(order.map(i => blocks[i])), 8127))
+  _ = short_plan(Migration(packed(blocks), packed(order.map(i => blocks[i])), 8127))
 }
 
 test "a program that's planned again is as aligned as its blocks" (seed: Int) {
@@ -358,7 +360,7 @@ test "with no cycle, a resumable program is short wherever the free bytes lie" (
 
 test "a resumable program keeps blocks aligned, whatever room it holds back" {
   (before, after) = (magnified("aaaaabbbbbbbbbcccccc"), magnified("ccccccbbbbbbbbbaaaaa"))
-  steps = plan(drawn(before, after, 8 * each(1..12), resumable: true))
+  steps = plan(pictured(before, after, 8 * each(1..12), resumable: true))
   expect steps.all(step => step.from % 8 == 0 and step.to % 8 == 0 and step.size % 8 == 0)
 }
 
@@ -380,7 +382,7 @@ test "if no blocks obstruct each other in a cycle, each takes one copy" {
   pictures = arrangements(["a", "bb", "cccc", ".", ".", "."])
   for before in pictures {
     for after in pictures {
-      migration = drawn(before, after)
+      migration = pictured(before, after)
       if model.has_an_order(migration) {
         expect plan(migration).size == migration.moves.count(move => move.from != move.to)
       }
@@ -407,7 +409,7 @@ test "with no cycle, a block takes its size ÷ its distance in steps, less one f
   scratch = each(0, 3, 7, 8)
   for before in pictures {
     for after in pictures {
-      migration = drawn(before, after, scratch, resumable: true)
+      migration = pictured(before, after, scratch, resumable: true)
       if model.has_an_order(migration) { expect_little_wear(migration) }
     }
   }
@@ -429,7 +431,7 @@ test "1 MB slides by 4 bytes through 4 KB that's free in both layouts in 512 ste
 
 test "the stretch that's free in both layouts is used while the widest gap is still full" {
   // The gap is where b starts, and b has to wait for a.
-  expect outline(drawn("bbbbc...aaa.d...", "....cbbbbaaad...", resumable: true))
+  expect outline(pictured("bbbbc...aaa.d...", "....cbbbbaaad...", resumable: true))
     == ["park 8 13 3 forward", "unpark 13 9 3 forward", "move 0 5 4 forward"]
 }
 
@@ -441,12 +443,12 @@ test "1 MB slides by 4 bytes through 4 KB of scratch in 512 steps" {
 }
 
 test "a slide parks on another block's target, and leaves it before that block goes" {
-  expect outline(drawn("bbbb...aaa.", "...bbbb.aaa", resumable: true))
+  expect outline(pictured("bbbb...aaa.", "...bbbb.aaa", resumable: true))
     == ["park 7 4 3 forward", "unpark 4 8 3 forward", "move 1 4 3 forward", "move 0 3 1 forward"]
 }
 
 test "a slide doesn't park where its own bytes are going" {
-  expect outline(drawn("aaaaaaaa......", "..aaaaaaaa....", resumable: true))
+  expect outline(pictured("aaaaaaaa......", "..aaaaaaaa....", resumable: true))
     .all(line => line.starts_with("move"))
 }
 
@@ -460,15 +462,15 @@ test "the order of a layout's lines doesn't change the program" (seed: Int) {
   resumable = each(false, true)
   migration = random_migration(seed, resumable)
   steps = plan(migration) catch _ { return }
-  var rng = random.new(seed), moves = migration.moves
-  var before = "region {migration.region_size}\n", after = "region {migration.region_size}\n"
-  rng.shuffle(edit moves)
-  for move in moves { before.add("{move.name} {move.from} {move.size}\n") }
-  rng.shuffle(edit moves)
-  for move in moves { after.add("{move.name} {move.to} {move.size}\n") }
-  expect plan(
-    Migration(layout.parse(before), layout.parse(after), migration.scratch_size, resumable)
-  ) == steps
+  var before =
+    migration.moves.map(move => Block { name: move.name, offset: move.from, size: move.size })
+  var after =
+    migration.moves.map(move => Block { name: move.name, offset: move.to, size: move.size })
+  var rng = random.new(seed)
+  rng.shuffle(edit before)
+  rng.shuffle(edit after)
+  (was, now) = (layout_of(migration.region_size, before), layout_of(migration.region_size, after))
+  expect plan(Migration(was, now, migration.scratch_size, resumable)) == steps
 }
 
 fn magnified(picture: Str) -> Text { picture.char_list().map(c => "{c}".repeat(8)).join("") }
@@ -479,26 +481,26 @@ test "blocks that are aligned move in aligned steps" {
   resumable = each(false, true)
   for before in pictures {
     for after in pictures {
-      steps = plan(drawn(magnified(before), magnified(after), scratch, resumable))
+      steps = plan(pictured(magnified(before), magnified(after), scratch, resumable))
       expect steps.all(step => step.from % 8 == 0 and step.to % 8 == 0 and step.size % 8 == 0)
     }
   }
 }
 
 test "a long copy goes in parts, in its own direction, and the short part is the last" {
-  expect outline(drawn(".aaaaa", "aaaaa.", limit: 2))
+  expect outline(pictured(".aaaaa", "aaaaa.", limit: 2))
     == ["move 1 0 2 forward", "move 3 2 2 forward", "move 5 4 1 forward"]
-  expect outline(drawn("aaaaa.", ".aaaaa", limit: 2))
+  expect outline(pictured("aaaaa.", ".aaaaa", limit: 2))
     == ["move 3 4 2 backward", "move 1 2 2 backward", "move 0 1 1 backward"]
 }
 
 test "a part keeps its copy's direction, even if it doesn't overlap itself" {
-  expect outline(drawn("aaa..", "..aaa", limit: 2))
+  expect outline(pictured("aaa..", "..aaa", limit: 2))
     == ["move 1 3 2 backward", "move 0 2 1 backward"]
 }
 
 test "parks and unparks go in parts too" {
-  expect outline(drawn("aaabbb", "bbbaaa", scratch: 3, limit: 2)) == [
+  expect outline(pictured("aaabbb", "bbbaaa", scratch: 3, limit: 2)) == [
     "park 0 6 2 forward",
     "park 2 8 1 forward",
     "move 3 0 2 forward",
@@ -509,7 +511,7 @@ test "parks and unparks go in parts too" {
 }
 
 test "a slide's park goes in parts, if every block stays obstructed until the last" {
-  expect outline(drawn("aaaaaa.", ".aaaaaa", scratch: 6, resumable: true, limit: 3)) == [
+  expect outline(pictured("aaaaaa.", ".aaaaaa", scratch: 6, resumable: true, limit: 3)) == [
     "park 0 7 3 forward",
     "park 3 10 3 forward",
     "unpark 7 1 3 forward",
@@ -518,7 +520,7 @@ test "a slide's park goes in parts, if every block stays obstructed until the la
 }
 
 test "a slide parks one part at a time, if an early part would clear another block's way" {
-  expect outline(drawn("baaaaaa.", ".baaaaaa", scratch: 6, resumable: true, limit: 3)) == [
+  expect outline(pictured("baaaaaa.", ".baaaaaa", scratch: 6, resumable: true, limit: 3)) == [
     "park 4 8 3 forward",
     "unpark 8 5 3 forward",
     "park 1 8 3 forward",
@@ -528,7 +530,7 @@ test "a slide parks one part at a time, if an early part would clear another blo
 }
 
 test "a slide parks one part at a time, if the last part would be in no block's way" {
-  expect outline(drawn(".aaaaaaa", "aaaaaaa.", scratch: 7, resumable: true, limit: 3)) == [
+  expect outline(pictured(".aaaaaaa", "aaaaaaa.", scratch: 7, resumable: true, limit: 3)) == [
     "park 1 8 3 forward",
     "unpark 8 0 3 forward",
     "park 4 8 3 forward",
@@ -538,12 +540,12 @@ test "a slide parks one part at a time, if the last part would be in no block's 
 }
 
 test "a block isn't parked if the limit leaves no steps to save" {
-  expect outline(drawn("aaaaaa..", "..aaaaaa", scratch: 6, resumable: true, limit: each(2..=5)))
+  expect outline(pictured("aaaaaa..", "..aaaaaa", scratch: 6, resumable: true, limit: each(2..=5)))
     == ["move 4 6 2 forward", "move 2 4 2 forward", "move 0 2 2 forward"]
 }
 
 test "a slide parks one part, if that saves steps and two wouldn't" {
-  expect outline(drawn("aaaa.", ".aaaa", scratch: 4, resumable: true, limit: 3))
+  expect outline(pictured("aaaa.", ".aaaa", scratch: 4, resumable: true, limit: 3))
     == ["park 1 5 3 forward", "unpark 5 2 3 forward", "move 0 1 1 forward"]
 }
 
@@ -611,7 +613,7 @@ test "with any limit, a few small blocks keep every rule" {
   resumable = each(false, true)
   for before in pictures {
     for after in pictures {
-      expect_good_plans_with_any_limit(drawn(before, after, scratch, resumable))
+      expect_good_plans_with_any_limit(pictured(before, after, scratch, resumable))
     }
   }
 }
@@ -627,7 +629,7 @@ test "blocks that are aligned move in aligned steps, if the limit is aligned too
   limit = each(8, 24, 40)
   for before in pictures {
     for after in pictures {
-      steps = plan(drawn(magnified(before), magnified(after), scratch, resumable, limit))
+      steps = plan(pictured(magnified(before), magnified(after), scratch, resumable, limit))
       expect steps.all(step => step.from % 8 == 0 and step.to % 8 == 0 and step.size % 8 == 0)
     }
   }

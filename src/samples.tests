@@ -1,28 +1,39 @@
 // Migrations for the other tests to use.
 import random
-import ./layout { Layout }
+import ./layout { Block, Layout }
 import ./migration { CopyLimit, Migration, Move }
 
-// Turns a picture with a letter for each byte, such as "aab..c", into the text of a layout.
-pub fn layout_text(picture: Str) -> Text {
-  var text = "region {picture.size}\n", offset = 0
+// Only the parser can make a Layout, so this writes the blocks as text, in this order, and reads
+// it.
+pub fn layout_of(region_size: Int, blocks: [Block]) -> Layout {
+  var text = "region {region_size}\n"
+  for block in blocks { text.add("{block.name} {block.offset} {block.size}\n") }
+  layout.parse(text)
+}
+
+// Returns the layout that a picture shows. It has a letter for each byte, as in "aab..c".
+fn layout_in(picture: Str) -> Layout {
+  var blocks = List<Block>(), offset = 0
   for run in picture.bytes.chunks_by(byte => byte) {
-    if run[0] != '.' { text.add("{Char(run[0])} {offset} {run.size}\n") }
+    if run[0] != '.' {
+      blocks.push(Block { name: "{Char(run[0])}", offset, size: run.size })
+    }
+
     offset += run.size
   }
 
-  text
+  layout_of(picture.size, blocks)
 }
 
-pub fn drawn(
+// Returns the migration from one picture's layout to another's.
+pub fn pictured(
   before: Str,
   after: Str,
   scratch: Size = 0,
   resumable: Bool = false,
   limit: CopyLimit? = none,
 ) -> Migration {
-  (was, now) = (layout.parse(layout_text(before)), layout.parse(layout_text(after)))
-  Migration(was, now, scratch, resumable, limit)
+  Migration(layout_in(before), layout_in(after), scratch, resumable, limit)
 }
 
 // Returns up to 8 blocks in a nearly full region. The new layout either shuffles them or swaps a
@@ -43,7 +54,7 @@ pub fn random_migration(seed: Int, resumable: Bool = false) -> Migration {
     for _ in 0..rng.below(3) { parts.swap(rng.below(parts.size), rng.below(parts.size)) }
   }
 
-  drawn(before, parts.join(""), [0, 1, 3, 8, 100][rng.below(5)], resumable)
+  pictured(before, parts.join(""), [0, 1, 3, 8, 100][rng.below(5)], resumable)
 }
 
 // Returns a number from 1 to about `most`, and is as likely to give a short one as a long one.
@@ -60,7 +71,7 @@ fn split(edit rng: random.Rng, total: Int, count: Int) -> List<Int> {
 }
 
 // Lays the blocks out in this order. The free bytes are scattered, or all in one place.
-fn packed(edit rng: random.Rng, sizes: [Int], order: [Int], free: Int) -> Layout {
+fn with_random_gaps(edit rng: random.Rng, sizes: [Int], order: [Int], free: Int) -> Layout {
   var gaps = List.filled(order.size + 1, 0)
   match rng.below(3) {
     0 => gaps = split(edit rng, free, gaps.size)
@@ -68,24 +79,24 @@ fn packed(edit rng: random.Rng, sizes: [Int], order: [Int], free: Int) -> Layout
     else => gaps[rng.below(2) * order.size] = free
   }
 
-  var text = "region {sizes.sum() + free}\n", offset = 0
-  for i, block in order {
-    text.add("b{block} {offset + gaps[i]} {sizes[block]}\n")
-    offset += gaps[i] + sizes[block]
+  var blocks = List<Block>(), offset = 0
+  for i, index in order {
+    blocks.push(Block { name: "b{index}", offset: offset + gaps[i], size: sizes[index] })
+    offset += gaps[i] + sizes[index]
   }
 
-  layout.parse(text)
+  layout_of(sizes.sum() + free, blocks)
 }
 
-// Returns the blocks in this order, packed from offset 0, in a region that they fill.
-pub fn filled_with(blocks: [(Text, Int)]) -> Layout {
-  var text = "region {blocks.sum(block => block.1)}\n", offset = 0
-  for (name, size) in blocks {
-    text.add("{name} {offset} {size}\n")
+// Lays blocks with these names and sizes end to end from offset 0. Any free bytes come after them.
+pub fn packed(named_sizes: [(Text, Int)], free: Int = 0) -> Layout {
+  var blocks = List<Block>(), offset = 0
+  for (name, size) in named_sizes {
+    blocks.push(Block { name, offset, size })
     offset += size
   }
 
-  layout.parse(text)
+  layout_of(offset + free, blocks)
 }
 
 // Returns the blocks of two layouts. In the first, each record is followed by its checksum. The
@@ -112,9 +123,9 @@ pub fn gathering(
 pub fn ordinary_migration(seed: Int) -> Migration {
   var rng = random.new(seed), order = List.filled_by(20, i => Int(i))
   sizes = split(edit rng, (1 << 20) - 256 - 20, 20).map(size => size + 1)
-  before = packed(edit rng, sizes, order, 256)
+  before = with_random_gaps(edit rng, sizes, order, 256)
   rng.shuffle(edit order)
-  Migration(before, packed(edit rng, sizes, order, 256), 4096)
+  Migration(before, with_random_gaps(edit rng, sizes, order, 256), 4096)
 }
 
 // Returns up to 20 blocks, with at least 256 bytes of scratch. It favors what makes holes narrow:
@@ -140,14 +151,14 @@ pub fn awkward_migration(seed: Int) -> Migration {
 
   free = if rng.chance(0.25) { 0 } else { of_any_length(edit rng, 4 * scratch) }
   var order = List.filled_by(count, i => Int(i))
-  before = packed(edit rng, sizes, order, free)
+  before = with_random_gaps(edit rng, sizes, order, free)
   match rng.below(4) {
     0 => order.reverse()
     1 => for _ in 0..=rng.below(8) { order.swap(rng.below(count), rng.below(count)) }
     else => rng.shuffle(edit order)
   }
 
-  Migration(before, packed(edit rng, sizes, order, free), scratch)
+  Migration(before, with_random_gaps(edit rng, sizes, order, free), scratch)
 }
 
 // Returns up to 20 blocks, where large ones shift a little because the small ones between them
@@ -167,13 +178,13 @@ pub fn sliding_migration(seed: Int) -> Migration {
 
   free = rng.below(2) * of_any_length(edit rng, 4 * scratch)
   var order = List.filled_by(count, i => Int(i))
-  before = packed(edit rng, sizes, order, free)
+  before = with_random_gaps(edit rng, sizes, order, free)
   for _ in 0..2 * count {
     (i, j) = (rng.below(count), rng.below(count))
     if not is_large[i] and not is_large[j] { order.swap(i, j) }
   }
 
-  Migration(before, packed(edit rng, sizes, order, free), scratch)
+  Migration(before, with_random_gaps(edit rng, sizes, order, free), scratch)
 }
 
 // Returns up to 20 blocks that are gathered in front of a log, or spread out again, in either
@@ -201,8 +212,8 @@ pub fn gathering_migration(seed: Int, resumable: Bool = false, unit: Int = 1) ->
   if rng.chance(0.2) { now.swap(rng.below(now.size), rng.below(now.size)) }
   if rng.chance(0.2) { swap(edit was, edit now) }
   if rng.chance(0.2) { (was, now) = (was.reversed(), now.reversed()) }
-  before = filled_with(was.map(((name, size)) => (name, size * unit)))
-  after = filled_with(now.map(((name, size)) => (name, size * unit)))
+  before = packed(was.map(((name, size)) => (name, size * unit)))
+  after = packed(now.map(((name, size)) => (name, size * unit)))
   Migration(before, after, scratch * unit, resumable)
 }
 
@@ -244,13 +255,9 @@ pub fn acyclic_migration(seed: Int) -> Migration {
 
 // Returns the old layout and the new one, with every block `shift` bytes higher.
 fn layouts_of(moves: [Move], region_size: Int, shift: Int = 0) -> (Layout, Layout) {
-  var before = "region {region_size}\n", after = copy before
-  for move in moves {
-    before.add("{move.name} {move.from + shift} {move.size}\n")
-    after.add("{move.name} {move.to + shift} {move.size}\n")
-  }
-
-  (layout.parse(before), layout.parse(after))
+  before = moves.map(move => Block { name: move.name, offset: move.from + shift, size: move.size })
+  after = moves.map(move => Block { name: move.name, offset: move.to + shift, size: move.size })
+  (layout_of(region_size, before), layout_of(region_size, after))
 }
 
 // Returns the same moves for a resumable program. Half of the time the allowance becomes a stretch

@@ -1,7 +1,7 @@
 import ./model
 import ./planner
 import ./program { Direction, Kind }
-import ./samples { drawn, random_migration }
+import ./samples { pictured, random_migration }
 
 fn step(
   kind: Kind,
@@ -26,20 +26,20 @@ const swap_steps: List<Step> = [
 ]
 
 test "accepts a swap through scratch or through a gap" {
-  expect flaw(drawn("aabb", "bbaa", scratch: 2), swap_steps) is none
-  expect flaw(drawn("aabb..", "bbaa.."), swap_steps) is none
+  expect flaw(pictured("aabb", "bbaa", scratch: 2), swap_steps) is none
+  expect flaw(pictured("aabb..", "bbaa.."), swap_steps) is none
 }
 
 test "a step can't pass the allowance, or lie across the region's end" {
-  expect flaw(drawn("aabb", "bbaa", scratch: 1), swap_steps) == :out_of_bounds
-  expect flaw(drawn("aabb.", "bbaa.", scratch: 9), swap_steps) == :out_of_bounds
+  expect flaw(pictured("aabb", "bbaa", scratch: 1), swap_steps) == :out_of_bounds
+  expect flaw(pictured("aabb.", "bbaa.", scratch: 9), swap_steps) == :out_of_bounds
   outside = each(step(:move, 1, -1, 1), step(:move, 2, 0, 1), step(:move, 1, 0, 0))
-  expect flaw(drawn(".a", "a."), [outside]) == :out_of_bounds
+  expect flaw(pictured(".a", "a."), [outside]) == :out_of_bounds
 }
 
 test "a step can copy as much as the limit, and no more" {
-  expect flaw(drawn("aabb", "bbaa", scratch: 2, limit: 2), swap_steps) is none
-  migration = drawn("aabb", "bbaa", scratch: 2, limit: 1)
+  expect flaw(pictured("aabb", "bbaa", scratch: 2, limit: 2), swap_steps) is none
+  migration = pictured("aabb", "bbaa", scratch: 2, limit: 1)
   in_parts = swap_steps.flat_map(
     whole => [0, 1].map(i => step(whole.kind, whole.from + i, whole.to + i, 1, whole.block))
   )
@@ -52,16 +52,16 @@ test "a step can copy as much as the limit, and no more" {
 }
 
 test "a copy that overlaps itself has to go the right way" {
-  up = drawn("aaa.", ".aaa")
+  up = pictured("aaa.", ".aaa")
   expect flaw(up, [step(:move, 0, 1, 3, direction: :backward)]) is none
   expect flaw(up, [step(:move, 0, 1, 3, direction: :forward)]) == :wrong_direction
-  down = drawn(".aaa", "aaa.")
+  down = pictured(".aaa", "aaa.")
   expect flaw(down, [step(:move, 1, 0, 3, direction: :forward)]) is none
   expect flaw(down, [step(:move, 1, 0, 3, direction: :backward)]) == :wrong_direction
 }
 
 test "a move has to wait for the one that obstructs it" {
-  migration = drawn("aabb.", ".aabb")
+  migration = pictured("aabb.", ".aabb")
   first = step(:move, 2, 3, 2, 1, :backward)
   second = step(:move, 0, 1, 2, 0, :backward)
   expect flaw(migration, [first, second]) is none
@@ -70,12 +70,12 @@ test "a move has to wait for the one that obstructs it" {
   expect flaw(migration, [first, first]) == :reads_free_byte
 }
 
-expect flaw(drawn("ab", "ba"), []) == :not_intact
-expect flaw(drawn("ab", "ab"), []) is none
-expect flaw(drawn("ab", "ab"), [step(:move, 0, 0, 1)]) == :writes_block_in_place
+expect flaw(pictured("ab", "ba"), []) == :not_intact
+expect flaw(pictured("ab", "ab"), []) is none
+expect flaw(pictured("ab", "ab"), [step(:move, 0, 0, 1)]) == :writes_block_in_place
 
 test "parking has to wait until every block that has to move is obstructed" {
-  migration = drawn("aabbc.", "bbaa.c", scratch: 2)
+  migration = pictured("aabbc.", "bbaa.c", scratch: 2)
   direct: List<Step> = [step(:move, 4, 5, 1, 2)]
   swap: List<Step> = [step(:park, 0, 6, 2), step(:move, 2, 0, 2), step(:unpark, 6, 2, 2, 1)]
   expect flaw(migration, direct + swap) is none
@@ -94,24 +94,25 @@ test "bytes may be parked while only a part of a block could move" {
     step(:move, 2, 1, 1),
     step(:unpark, 5, 2, 1),
   ]
-  expect flaw(drawn("aabb.", ".bbaa", scratch: 1), steps) is none
+  expect flaw(pictured("aabb.", ".bbaa", scratch: 1), steps) is none
 }
 
 test "a block isn't obstructed by its own bytes" {
   sliding = each(("aabbccc.", "bbaa.ccc"), ("aabb.ccc", "bbaaccc."))
-  expect flaw(drawn(sliding.0, sliding.1, scratch: 2), [step(:park, 0, 8, 2)]) == :parks_too_soon
+  expect flaw(pictured(sliding.0, sliding.1, scratch: 2), [step(:park, 0, 8, 2)]) == :parks_too_soon
 }
 
 test "a resumable step goes forward, and doesn't overlap its source" {
-  up = drawn("aa.", ".aa", resumable: true)
+  up = pictured("aa.", ".aa", resumable: true)
   expect flaw(up, [step(:move, 1, 2, 1), step(:move, 0, 1, 1)]) is none
   expect flaw(up, [step(:move, 0, 1, 2, direction: :backward)]) == :cannot_be_repeated
   expect flaw(up, [step(:move, 1, 2, 1, direction: :backward)]) == :cannot_be_repeated
-  expect flaw(drawn(".aa", "aa.", resumable: true), [step(:move, 1, 0, 2)]) == :cannot_be_repeated
+  expect flaw(pictured(".aa", "aa.", resumable: true), [step(:move, 1, 0, 2)])
+    == :cannot_be_repeated
 }
 
 test "in a resumable program, a block is obstructed by its own bytes until they've left" {
-  migration = drawn("aaa.", ".aaa", scratch: 3, resumable: true)
+  migration = pictured("aaa.", ".aaa", scratch: 3, resumable: true)
   whole: List<Step> = [step(:park, 0, 4, 3), step(:unpark, 4, 1, 3)]
   expect flaw(migration, whole) is none
   expect model.broken_rule(migration, whole) is none
@@ -123,7 +124,7 @@ test "in a resumable program, a block is obstructed by its own bytes until they'
 }
 
 test "a block that's in its own way isn't parked while another could move" {
-  migration = drawn("aaa.b.", ".aaa.b", scratch: 3, resumable: true)
+  migration = pictured("aaa.b.", ".aaa.b", scratch: 3, resumable: true)
   direct: List<Step> = [step(:move, 4, 5, 1, 1)]
   slide: List<Step> = [step(:park, 0, 6, 3), step(:unpark, 6, 1, 3)]
   expect flaw(migration, direct + slide) is none
@@ -131,14 +132,14 @@ test "a block that's in its own way isn't parked while another could move" {
 }
 
 test "a block that has partly arrived still has to move" {
-  migration = drawn("aabbcc..", "bbaa..cc", scratch: 2)
+  migration = pictured("aabbcc..", "bbaa..cc", scratch: 2)
   part = each(step(:move, 4, 6, 1, 2), step(:move, 5, 7, 1, 2))
   expect flaw(migration, [part, step(:park, 0, 8, 2)]) == :parks_too_soon
 }
 
 test "a byte can't be parked twice" {
   steps: List<Step> = [step(:park, 0, 4, 1), step(:park, 4, 5, 1)]
-  expect flaw(drawn("aabb", "bbaa", scratch: 2), steps) == :misdescribed
+  expect flaw(pictured("aabb", "bbaa", scratch: 2), steps) == :misdescribed
 }
 
 test "a step can't pass for another kind, or for another block's" {
@@ -146,16 +147,16 @@ test "a step can't pass for another kind, or for another block's" {
   (index, kind, block) =
     each((0, Kind.move, 0), (1, Kind.unpark, 0), (2, Kind.move, 1), (1, Kind.move, 1))
   steps[index] = Step { ..steps[index], kind, block }
-  expect flaw(drawn("aabb", "bbaa", scratch: 2), steps) == :misdescribed
+  expect flaw(pictured("aabb", "bbaa", scratch: 2), steps) == :misdescribed
 }
 
 test "a park can't leave bytes on the place that it's meant to clear" {
-  migration = drawn("aabb.", "bbaa.")
+  migration = pictured("aabb.", "bbaa.")
   expect flaw(migration, [step(:park, 2, 3, 2, direction: :backward)]) == :misdescribed
   expect flaw(migration, [step(:park, 0, 0, 1)]) == :misdescribed
 }
 
-expect flaw(drawn("a.", ".a"), [step(:move, 0, 1, 1, block: 1)]) == :misdescribed
+expect flaw(pictured("a.", ".a"), [step(:move, 0, 1, 1, block: 1)]) == :misdescribed
 
 type Damage = drop | repeat | hasten | reverse | shift_from(Nudge) | shift_to(Nudge) | resize(Nudge)
 type Nudge = Int where -3 <= it <= 3
