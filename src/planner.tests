@@ -9,9 +9,20 @@ import ./samples {
 }
 import ./verifier
 
-// Plans a migration, verifies the program, and returns a short line for each step.
-fn outline(migration: Migration) -> List<Text> {
+// Plans a migration, and returns its steps once they're verified.
+fn verified_steps(migration: Migration) -> List<Step> {
   verifier.verify(migration, plan(migration)).steps
+}
+
+// Says whether the step parks only bytes of the block that it makes room for, as a slide does.
+fn is_own_park(step: Step, migration: Migration) -> Bool {
+  move = migration.moves[step.block]
+  step.kind == :park and move.from <= step.from and step.from + step.size <= move.from + move.size
+}
+
+// Returns a short line for each verified step.
+fn outline(migration: Migration) -> List<Text> {
+  verified_steps(migration)
     .map(step => "{step.kind.name} {step.from} {step.to} {step.size} {step.direction.name}")
 }
 
@@ -150,8 +161,7 @@ fn expect_to_park_in_the_best_place(migration: Migration, earlier: [Step], park:
   widest = sizes.max() else 0
   starts = List.filled_by(sizes.size, at => Int(at)).filter(at => sizes[at] == widest)
   var is_free = model.free_bytes(migration, earlier)
-  move = migration.moves[park.block]
-  is_slide = migration.is_resumable and move.from <= park.from < move.from + move.size
+  is_slide = migration.is_resumable and is_own_park(park, migration)
   if park.to < migration.region_size {
     room = is_free[park.to..migration.region_size].find(false) else migration.region_size - park.to
     expect starts.any(start => start <= park.to and park.to + park.size <= start + widest)
@@ -179,7 +189,7 @@ fn expect_a_good_plan(migration: Migration) {
     return
   }
 
-  steps = verifier.verify(migration, plan(migration)).steps
+  steps = verified_steps(migration)
   expect model.broken_rule(migration, steps) is none
   for index, step in steps {
     if step.kind != :park { continue }
@@ -191,7 +201,7 @@ fn expect_a_good_plan(migration: Migration) {
     end = step.from + step.size
     expect move.to < end and step.from < move.to + move.size
     expect (move.to <= step.from and end <= move.to + move.size)
-      or (migration.is_resumable and move.from <= step.from and end <= move.from + move.size)
+      or (migration.is_resumable and is_own_park(step, migration))
   }
 
   // Each byte that has to move is copied once, or twice if it's parked.
@@ -250,22 +260,32 @@ fn bytes_that_move(migration: Migration) -> Int {
   migration.moves.sum(move => if move.from == move.to { 0 } else { move.size })
 }
 
-// Expects at most 10 × (blocks that move + bytes that move ÷ allowance) steps, and returns them.
-fn short_plan(migration: Migration) -> List<Step> {
+// Returns the README's figure for the most steps. The planner has its own, which this checks.
+fn figure_for(migration: Migration) -> Int {
   blocks = migration.moves.count(move => move.from != move.to)
-  steps = plan(migration)
-  expect steps.size <= 10 * blocks + 10 * bytes_that_move(migration) / migration.scratch_size
-  verifier.verify(migration, steps).steps
+  bytes = bytes_that_move(migration)
+  with_no_limit = if migration.is_resumable {
+    20 * blocks + 20 * bytes / model.room(migration)
+  } else {
+    10 * blocks + 10 * bytes / migration.scratch_size
+  }
+
+  with_no_limit + (migration.copy_limit.map(limit => 3 * bytes / limit) else 0)
+}
+
+fn expect_a_short_plan(migration: Migration) {
+  expect verified_steps(migration).size <= figure_for(migration)
 }
 
 test "a program is short, however narrow the gaps and however odd the offsets" (seed: Int) {
-  _ = short_plan(awkward_migration(seed))
+  expect_a_short_plan(awkward_migration(seed))
 }
 
 test "ordinary layouts take few steps, and cost within 10% of the bytes that move" {
   for seed in 0..40 {
     migration = ordinary_migration(seed)
-    cost = short_plan(migration).sum(step => step.size)
+    expect_a_short_plan(migration)
+    cost = plan(migration).sum(step => step.size)
     expect cost * 10 <= bytes_that_move(migration) * 11
   }
 }
@@ -286,32 +306,24 @@ test "they keep to the resumable figure, though room is held back for a small sl
   expect outline(Migration(before, after, 7168, is_resumable: true, copy_limit: 65536)).size <= 3424
 }
 
-// Expects at most 20 × (blocks that move + bytes that move ÷ room) steps.
-fn expect_a_short_resumable_plan(migration: Migration) {
-  blocks = migration.moves.count(move => move.from != move.to)
-  steps = plan(migration)
-  expect steps.size <= 20 * blocks + 20 * bytes_that_move(migration) / model.room(migration)
-  _ = verifier.verify(migration, steps)
-}
-
 test "a resumable program is short, with room of either kind" (seed: Int) {
-  expect_a_short_resumable_plan(with_room_of_either_kind(awkward_migration(seed), seed))
-  expect_a_short_resumable_plan(with_room_of_either_kind(sliding_migration(seed), seed))
+  expect_a_short_plan(with_room_of_either_kind(awkward_migration(seed), seed))
+  expect_a_short_plan(with_room_of_either_kind(sliding_migration(seed), seed))
 }
 
 test "a program is short, though a run of small blocks splits its holes" (seed: Int) {
   set_time_limit(120s)
   for round in 0..2 {
-    _ = short_plan(gathering_migration(seed *% 2 +% round))
+    expect_a_short_plan(gathering_migration(seed *% 2 +% round))
     resumable = gathering_migration(seed *% 2 +% round, resumable: true)
-    expect_a_short_resumable_plan(with_room_of_either_kind(resumable, seed *% 2 +% round))
+    expect_a_short_plan(with_room_of_either_kind(resumable, seed *% 2 +% round))
   }
 }
 
 test "a program is short, though half of the room is held back when it's planned again" {
   seed = each(13202, 18666, 19610)
   resumable = gathering_migration(seed, resumable: true)
-  expect_a_short_resumable_plan(with_room_of_either_kind(resumable, seed))
+  expect_a_short_plan(with_room_of_either_kind(resumable, seed))
 }
 
 // A search found this one.
@@ -322,12 +334,12 @@ test "a program is short, though it isn't with holes that take all of the room o
   ]
   order = [11, 5, 15, 13, 3, 9, 17, 7, 18, 16, 6, 2, 4, 14, 19, 12, 10, 8, 1, 0]
   blocks = List<(Text, Int)>.filled_by(sizes.size, i => ("b{i}", sizes[i]))
-  _ = short_plan(Migration(packed(blocks), packed(order.map(i => blocks[i])), 8127))
+  expect_a_short_plan(Migration(packed(blocks), packed(order.map(i => blocks[i])), 8127))
 }
 
 test "a program that's planned again is as aligned as its blocks" (seed: Int) {
-  steps = plan(gathering_migration(seed, each(false, true), unit: 8))
-  expect steps.all(step => step.from % 8 == 0 and step.to % 8 == 0 and step.size % 8 == 0)
+  steps = plan(gathering_migration(seed, each(false, true), unit))
+  expect are_aligned(steps)
 }
 
 test "a limit makes no difference to which plan is kept" (seed: Int) {
@@ -343,39 +355,35 @@ test "a limit makes no difference to which plan is kept" (seed: Int) {
 }
 
 fn bytes_parked_for_others(migration: Migration, steps: [Step]) -> Int {
-  steps.sum(step => {
-    move = migration.moves[step.block]
-    is_own = move.from <= step.from < move.from + move.size
-    if step.kind == :park and not is_own { step.size } else { 0 }
-  })
+  steps
+    .filter(step => step.kind == :park and not is_own_park(step, migration))
+    .sum(park => park.size)
 }
 
 test "with no cycle, a resumable program is short wherever the free bytes lie" (seed: Int) {
   migration = acyclic_migration(seed)
   expect model.has_an_order(migration)
-  expect_a_short_resumable_plan(migration)
+  expect_a_short_plan(migration)
   expect_little_wear(migration)
-  expect_a_short_plan_with_a_limit(migration, seed)
+  expect_a_short_plan(with_random_limit(migration, seed))
 }
 
 test "a resumable program keeps blocks aligned, whatever room it holds back" {
   (before, after) = (magnified("aaaaabbbbbbbbbcccccc"), magnified("ccccccbbbbbbbbbaaaaa"))
-  steps = plan(pictured(before, after, 8 * each(1..12), resumable: true))
-  expect steps.all(step => step.from % 8 == 0 and step.to % 8 == 0 and step.size % 8 == 0)
+  steps = plan(pictured(before, after, unit * each(1..12), resumable: true))
+  expect are_aligned(steps)
 }
 
 test "ordinary layouts have short resumable programs" {
   for seed in 0..40 {
-    expect_a_short_resumable_plan(with_room_of_either_kind(ordinary_migration(seed), seed))
+    expect_a_short_plan(with_room_of_either_kind(ordinary_migration(seed), seed))
   }
 }
 
 test "a large block can slide while a cycle's bytes are parked" {
   before = layout.parse("region 1056772\na 0 4096\nb 4096 1048576\nc 1052672 4100")
   after = layout.parse("region 1056772\nc 0 4100\nb 4100 1048576\na 1052676 4096")
-  expect_a_short_resumable_plan(
-    Migration(before, after, each(256, 4096, 4100, 4104), is_resumable: true)
-  )
+  expect_a_short_plan(Migration(before, after, each(256, 4096, 4100, 4104), is_resumable: true))
 }
 
 test "if no blocks obstruct each other in a cycle, each takes one copy" {
@@ -392,14 +400,12 @@ test "if no blocks obstruct each other in a cycle, each takes one copy" {
 
 // With no cycle, a block is only parked to make room for itself, so all of its steps name it.
 fn expect_little_wear(migration: Migration) {
-  steps = verifier.verify(migration, plan(migration)).steps
+  steps = verified_steps(migration)
   for index, move in migration.moves {
     if move.from == move.to { continue }
     own = steps.filter(step => step.block == index)
     parks = own.filter(step => step.kind == :park)
-    expect parks.all(
-      park => move.from <= park.from and park.from + park.size <= move.from + move.size
-    )
+    expect parks.all(park => is_own_park(park, migration))
     expect own.size + parks.size <= move.size.ceil_div((move.to - move.from).abs())
   }
 }
@@ -473,16 +479,22 @@ test "the order of a layout's lines doesn't change the program" (seed: Int) {
   expect plan(Migration(was, now, migration.scratch_size, resumable)) == steps
 }
 
-fn magnified(picture: Str) -> Text { picture.char_list().map(c => "{c}".repeat(8)).join("") }
+const unit = 8  // The blocks in the tests of alignment are aligned to this many bytes.
+
+fn magnified(picture: Str) -> Text { picture.char_list().map(c => "{c}".repeat(unit)).join("") }
+
+fn are_aligned(steps: [Step]) -> Bool {
+  steps.all(step => step.from % unit == 0 and step.to % unit == 0 and step.size % unit == 0)
+}
 
 test "blocks that are aligned move in aligned steps" {
   pictures = arrangements(each("a bb ccccc .", "aaaaaaa bbbbb . ....").words().list())
-  scratch = each(0, 16, 24, 56)
+  scratch = unit * each(0, 2, 3, 7)
   resumable = each(false, true)
   for before in pictures {
     for after in pictures {
       steps = plan(pictured(magnified(before), magnified(after), scratch, resumable))
-      expect steps.all(step => step.from % 8 == 0 and step.to % 8 == 0 and step.size % 8 == 0)
+      expect are_aligned(steps)
     }
   }
 }
@@ -579,10 +591,8 @@ test "with a limit and no cycle, a block is still parked only if that saves step
 fn is_wasteful_in_parts(whole: Step, migration: Migration, limit: Int) -> Bool {
   move = migration.moves[whole.block]
   migration.is_resumable
-    and whole.kind == :park
+    and is_own_park(whole, migration)
     and whole.size > limit
-    and move.from <= whole.from
-    and whole.from + whole.size <= move.from + move.size
     and 2 * whole.size.ceil_div(limit) >= direct_steps(move, whole.size, limit)
 }
 
@@ -596,7 +606,7 @@ fn expect_good_plans_with_any_limit(unlimited: Migration) {
   longest = copies.map(step => step.size).max() else 1
   for limit in 1..=longest {
     migration = with_limit(unlimited, limit)
-    steps = verifier.verify(migration, plan(migration)).steps
+    steps = verified_steps(migration)
     expect model.broken_rule(migration, steps) is none
 
     // The copies are only cut, unless that would break a rule.
@@ -624,38 +634,30 @@ test "with any limit, random migrations keep every rule" (seed: Int) {
 
 test "blocks that are aligned move in aligned steps, if the limit is aligned too" {
   pictures = arrangements(["a", "bb", "ccccccc", "."])
-  scratch = each(0, 24, 56)
+  scratch = unit * each(0, 3, 7)
   resumable = each(false, true)
-  limit = each(8, 24, 40)
+  limit = unit * each(1, 3, 5)
   for before in pictures {
     for after in pictures {
       steps = plan(pictured(magnified(before), magnified(after), scratch, resumable, limit))
-      expect steps.all(step => step.from % 8 == 0 and step.to % 8 == 0 and step.size % 8 == 0)
+      expect are_aligned(steps)
     }
   }
 }
 
-// Expects at most the figure for no limit, and 3 × bytes that move ÷ limit steps more.
-fn expect_a_short_plan_with_a_limit(unlimited: Migration, seed: Int) {
-  blocks = unlimited.moves.count(move => move.from != move.to)
-  bytes = bytes_that_move(unlimited)
-  figure = if unlimited.is_resumable {
-    20 * blocks + 20 * bytes / model.room(unlimited)
-  } else {
-    10 * blocks + 10 * bytes / unlimited.scratch_size
-  }
-
+// Returns the same migration with a limit of at least a 2,000th of the bytes that move.
+fn with_random_limit(migration: Migration, seed: Int) -> Migration {
   var rng = random.new(seed)
-  limit = 1 + bytes / rng.between(1, 2000)
-  migration = with_limit(unlimited, limit)
-  expect verifier.verify(migration, plan(migration)).steps.size <= figure + 3 * bytes / limit
+  with_limit(migration, 1 + bytes_that_move(migration) / rng.between(1, 2000))
 }
 
 test "a limit adds steps in proportion to the bytes that move" (seed: Int) {
-  expect_a_short_plan_with_a_limit(awkward_migration(seed), seed)
-  expect_a_short_plan_with_a_limit(with_room_of_either_kind(awkward_migration(seed), seed), seed)
-  expect_a_short_plan_with_a_limit(with_room_of_either_kind(sliding_migration(seed), seed), seed)
-  for resumable in [false, true] {
-    expect_a_short_plan_with_a_limit(gathering_migration(seed, resumable), seed)
-  }
+  unlimited = [
+    awkward_migration(seed),
+    with_room_of_either_kind(awkward_migration(seed), seed),
+    with_room_of_either_kind(sliding_migration(seed), seed),
+    gathering_migration(seed),
+    gathering_migration(seed, resumable: true),
+  ]
+  for migration in unlimited { expect_a_short_plan(with_random_limit(migration, seed)) }
 }
