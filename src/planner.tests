@@ -7,6 +7,7 @@ import ./samples {
   acyclic_migration, awkward_migration, pictured, packed, gathering, gathering_migration, layout_of,
   ordinary_migration, random_migration, sliding_migration, with_limit, with_room_of_either_kind,
 }
+import ./spans { Span }
 import ./verifier
 
 // Plans a migration, and returns its steps once they're verified.
@@ -153,33 +154,69 @@ test "a large block that has to slide a few bytes isn't moved a few bytes at a t
 
 expect plan(pictured("ab", "ba")) fails Impossible {}
 
-// A park goes in a widest gap, unless it's more than the room that's free there. A resumable
-// program may also use what's free in both layouts, and keep the top half of that for slides. A
-// slide may go anywhere that's free, if that's wider than what's free of the gap and of scratch.
-fn expect_to_park_in_the_best_place(migration: Migration, earlier: [Step], park: Step) {
+// The kinds of place that a park can go to.
+type Site = widest_gap | free_in_both | elsewhere_in_region | scratch
+
+// Returns the new layout's widest gap, or each of them if there's a tie.
+fn widest_gaps(migration: Migration) -> List<Span> {
   sizes = model.gap_sizes(migration)
   widest = sizes.max() else 0
-  starts = List.filled_by(sizes.size, at => Int(at)).filter(at => sizes[at] == widest)
-  var is_free = model.free_bytes(migration, earlier)
+  List
+    .filled_by(sizes.size, start => Span { start, end: start + sizes[start] })
+    .filter(gap => gap.size() == widest)
+}
+
+fn site_of(park: Step, migration: Migration) -> Site {
+  end = park.to + park.size
+  if park.to >= migration.region_size { return :scratch }
+  if widest_gaps(migration).any(gap => gap.start <= park.to and end <= gap.end) {
+    return :widest_gap
+  }
+
+  if model.free_in_both(migration)[park.to..end].all(free => free) { return :free_in_both }
+  :elsewhere_in_region
+}
+
+// Returns the most that the widest gap could hold. The planner may choose any of those that tie.
+fn space_in_gap(migration: Migration, is_free: [Bool]) -> Int {
+  widest_gaps(migration).map(gap => model.longest_run(is_free[gap.start..gap.end])).min() else 0
+}
+
+// Returns the most of the region that a resumable program may keep for slides. That's the top half
+// of the first of the widest stretches that are free in both layouts, unless scratch is wider.
+fn kept_for_slides(migration: Migration) -> Span {
+  in_both = model.free_in_both(migration)
+  size = model.longest_run(in_both)
+  var end = 0
+  while model.longest_run(in_both[..end]) < size { end += 1 }
+  Span { start: if size >= migration.scratch_size { end - size / 2 } else { end }, end }
+}
+
+fn expect_to_park_in_the_best_place(migration: Migration, earlier: [Step], park: Step) {
   is_slide = migration.is_resumable and is_own_park(park, migration)
-  if park.to < migration.region_size {
-    room = is_free[park.to..migration.region_size].find(false) else migration.region_size - park.to
-    expect starts.any(start => start <= park.to and park.to + park.size <= start + widest)
-      or (migration.is_resumable
-        and model.free_in_both(migration)[park.to..park.to + park.size].all(free => free))
-      or (is_slide
-        and model.longest_run(is_free[migration.region_size..]) < room
-        and starts.any(start => model.longest_run(is_free[start..start + widest]) < room))
-  } else {
-    if migration.is_resumable and not is_slide {
-      in_both = model.free_in_both(migration)
-      size = model.longest_run(in_both)
-      end = List.filled_by(in_both.size + 1, at => model.longest_run(in_both[..at])).find(size)
-        else 0
-      if size >= migration.scratch_size { is_free[end - size / 2..end].fill(false) }
+  var is_free = model.free_bytes(migration, earlier)
+  match site_of(park, migration) {
+    :widest_gap => {}
+    :free_in_both => expect migration.is_resumable
+
+    // Only a slide goes there, and only if it's wider than what's free of the gap and of scratch.
+    :elsewhere_in_region => {
+      onward = is_free[park.to..migration.region_size]
+      width = onward.find(false) else onward.size
+      expect is_slide
+      expect width > space_in_gap(migration, is_free)
+      expect width > model.longest_run(is_free[migration.region_size..])
     }
 
-    expect starts.any(start => model.longest_run(is_free[start..start + widest]) < park.size)
+    // Scratch is spared if the part of the gap that this park may use would hold it.
+    :scratch => {
+      if migration.is_resumable and not is_slide {
+        kept = kept_for_slides(migration)
+        is_free[kept.start..kept.end].fill(false)
+      }
+
+      expect park.size > space_in_gap(migration, is_free)
+    }
   }
 }
 
@@ -253,7 +290,22 @@ test "however the power is cut, a resumable program ends with every block intact
 }
 
 test "a cycle uses scratch while half of a free stretch is kept for slides" {
-  expect_a_good_plan(random_migration(each(40280, 63785), resumable: true))
+  (before, after) = each(
+    ("ffffddddd.......gggeeeebbaaaacc", "ffffeeee.......gggdddddbbaaaacc"),
+    (
+      "......caaaaaaaaaaddddhhhhhhhhhhggggbbbbfffffffffffffffffeeeeeeeeeeeee",
+      "......aaaaaaaaaacddddbbbbgggghhhhhhhhhhfffffffffffffffffeeeeeeeeeeeee",
+    ),
+  )
+
+  migration = pictured(before, after, scratch: 1, resumable: true)
+  expect_a_good_plan(migration)
+
+  // The gap would have held this park, if none of it were kept.
+  steps = plan(migration)
+  index =
+    steps.find_where(step => step.to >= migration.region_size) else panic("scratch isn't used")
+  expect steps[index].size <= space_in_gap(migration, model.free_bytes(migration, steps[..index]))
 }
 
 fn bytes_that_move(migration: Migration) -> Int {
@@ -321,9 +373,23 @@ test "a program is short, though a run of small blocks splits its holes" (seed: 
 }
 
 test "a program is short, though half of the room is held back when it's planned again" {
-  seed = each(13202, 18666, 19610)
-  resumable = gathering_migration(seed, resumable: true)
-  expect_a_short_plan(with_room_of_either_kind(resumable, seed))
+  // The room is twice the records' size, and is either scratch or free in both layouts.
+  (record_size, checksum_size, log_size, first_record, scratch, free) = each(
+    (1544, 2, 6128188, 5, 0, 21616),
+    (4080, 1, 5292938, 4, 57120, 0),
+    (3584, 29, 3684491, 5, 50176, 0),
+  )
+
+  var (was, now) = gathering(7, record_size, checksum_size, log_size)
+  was.extend([("id", 64), ("tag", 4)])
+  now.extend([("tag", 4), ("id", 64)])
+  now.swap(0, first_record)
+  migration = Migration(packed(was, free), packed(now, free), scratch, is_resumable: true)
+  expect_a_short_plan(migration)
+
+  parking = Parking(migration)
+  expect parking.capacity_for_cycles() < parking.capacity
+  expect first_draft(migration, parking).copies.size > figure_for(migration)
 }
 
 // A search found this one.
