@@ -36,6 +36,17 @@ pub fn pictured(
   Migration(layout_in(before), layout_in(after), scratch, resumable, limit)
 }
 
+// Returns every different order of the parts, joined.
+pub fn arrangements(parts: [Str]) -> List<Text> {
+  if parts.is_empty() { return [""] }
+  var found = List<Text>()
+  for i, part in parts {
+    for rest in arrangements(parts[..i] + parts[i + 1..]) { found.push_unique("{part}{rest}") }
+  }
+
+  found
+}
+
 // Returns up to 8 blocks in a nearly full region. The new layout either shuffles them or swaps a
 // few, which tends to leave some in place.
 pub fn random_migration(seed: Int, resumable: Bool = false) -> Migration {
