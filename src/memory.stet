@@ -51,16 +51,6 @@ pub fn Memory.last_run_before(self, end: Int) -> Run? {
 
 pub fn Memory.is_free(self, start: Int, end: Int) -> Bool {
   require start < end
-  claim if result {
-    every entry in @runs.entries() { entry.value.end <= start or end <= entry.key }
-  }
-
-  claim if result {
-    every at: Int, shift: Int {
-      if start <= at < end { not @has(at, shift) }
-    }
-  }
-
   claim result == every at in start..end { not @is_used(at) }
 
   run = @last_run_before(end) else return true
@@ -119,10 +109,6 @@ pub fn Memory.lift(edit self, start: Int, end: Int) -> Run? {
   }
 
   claim (result is not none) == (old self).is_used(start)
-  claim if result is some(run) {
-    every at in start..run.end { (old self).is_used(at) }
-  }
-
   claim every at: Int {
     @is_used(at) == ((old self).is_used(at) and not (result is some(run) and run.covers(at)))
   }

@@ -4,7 +4,7 @@
 // says how each of those tries ended. A cut spoils all of the step's destination, which is the
 // worst that it can do, whether it comes during the copy or just before the count is raised.
 import ./migration { Move }
-import ./program { Step, origin }
+import ./program { Step, copies_as_one, origin }
 import ./rules { can_be_repeated, ends_intact }
 
 pub type Outcome = counted | cut
@@ -76,23 +76,10 @@ proof fn history_leaves_no_trace(steps: [Step], history: [Outcome], at: Int) {
       history_leaves_no_trace(steps, earlier, at)
     } else {
       step = steps[count - 1]
-      reads_nothing_it_writes(step, step.size, at)
+
+      // So what a cut left in the step's destination is all gone once the step has run again.
+      copies_as_one(step, step.size, at)
       history_leaves_no_trace(steps, earlier, step.source_of(step.size, at))
     }
-  }
-}
-
-// So what a cut left in a step's destination is all gone once the step has run again.
-proof fn reads_nothing_it_writes(step: Step, count: Int, at: Int) {
-  require can_be_repeated(step), count <= step.size
-  claim step.source_of(count, at)
-    == if step.to <= at < step.to + count { at - step.to + step.from } else { at }
-
-  if count > 0 {
-    reads_nothing_it_writes(
-      step,
-      count - 1,
-      if at == step.to + count - 1 { step.from + count - 1 } else { at },
-    )
   }
 }

@@ -36,6 +36,22 @@ pub spec fn Step.source_of(self, count: Int, at: Int) -> Int {
   @source_of(count - 1, if at == @to + offset { @from + offset } else { at })
 }
 
+// In a safe direction, copying a byte at a time is the same as copying them all at once.
+pub proof fn copies_as_one(step: Step, count: Int, at: Int) {
+  spec ahead = if step.direction == :forward { step.to - step.from } else { step.from - step.to }
+
+  require not (0 < ahead < step.size), count <= step.size
+
+  spec first = if step.direction == :forward { step.to } else { step.to + step.size - count }
+  claim step.source_of(count, at)
+    == if first <= at < first + count { at - step.to + step.from } else { at }
+
+  if count > 0 {
+    offset = if step.direction == :forward { count - 1 } else { step.size - count }
+    copies_as_one(step, count - 1, if at == step.to + offset { step.from + offset } else { at })
+  }
+}
+
 // After the steps, `at` holds the byte that started here.
 pub spec fn origin(steps: [Step], at: Int) -> Int {
   last = steps.last() else return at

@@ -6,7 +6,7 @@ import ./memory { Memory, Run }
 import ./migration { Migration, Move, is_source }
 import ./obstacles { Obstacles, cannot_move, keeps_other_labels }
 import ./power_cuts { intact_survives_cuts, survives_cuts }
-import ./program { Step, is_held, origin, was_always_held }
+import ./program { Step, copies_as_one, is_held, origin, was_always_held }
 import ./rules
 
 pub table Flaw           | message: Str {

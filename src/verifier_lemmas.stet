@@ -126,20 +126,6 @@ proof fn park_is_last_resort(migration: Migration, earlier: [Step], step: Step, 
   claim if step.kind == :park { rules.has_no_direct_move(migration, earlier) }
 }
 
-// In a safe direction, copying a byte at a time is the same as copying them all at once.
-proof fn copies_as_one(step: Step, count: Int, at: Int) {
-  require has_safe_direction(step), 0 <= count <= step.size
-
-  spec first = if step.direction == :forward { step.to } else { step.to + step.size - count }
-  claim step.source_of(count, at)
-    == if first <= at < first + count { at - step.to + step.from } else { at }
-
-  if count > 0 {
-    offset = if step.direction == :forward { count - 1 } else { step.size - count }
-    copies_as_one(step, count - 1, if at == step.to + offset { step.from + offset } else { at })
-  }
-}
-
 proof fn intact_was_never_lost(move: Move, migration: Migration, steps: [Step]) {
   require migration.moves.has(move), rules.ends_intact(move, steps)
   require every step in steps { rules.stays_inside(step, migration) }
