@@ -1,12 +1,24 @@
 # relayout
 
-Plans the copies that turn one arrangement of blocks into another, inside a nearly full region. It
-verifies the plan on labeled memory, and then prints it with its cost in bytes.
+relayout is a command for firmware engineers who have to rearrange a device's saved data in place.
+Say that new firmware for a truck's recorder expects its blocks of data at different offsets, and
+the *region* of memory that holds them is too full for a second copy. You give relayout the old
+layout, the new one, and how many bytes of *scratch* it may use outside the region. It prints a
+*program*: a list of copies, in an order that loses no byte, for your firmware to run. It never
+touches the device itself.
+
+Every program is checked before it's printed, and that check is proved to be right. That a program
+is found, and how short it is, are only tested. "What's proved, and what isn't" has the details.
+
+## A first run
+
+With the Stet toolchain installed, run this in the project's top folder. It builds the command, and
+plans a move between the two layouts in examples/, with 1024 bytes of scratch.
 
     stet build
     tmp/main examples/old.layout examples/new.layout --scratch 1024
 
-That prints:
+The second command prints:
 
     # region 4096 bytes, scratch allowance 1024 bytes
     # boot stays at 0
@@ -24,7 +36,17 @@ That prints:
     # scratch used: 768 bytes
     # verified on labeled memory
 
+Here gps moves first, since nothing is in its way. Then trips, faults and config are in each other's
+way, which is a *cycle*. So two of them are *parked* in scratch while the third moves.
+
+The whole command line is:
+
+    tmp/main OLD NEW [--scratch BYTES] [--max-copy BYTES] [--resumable [--locate COUNT]]
+
 ## Layouts
+
+A layout is a text file that gives the region's size, and then a line for each block. This is
+examples/old.layout:
 
     region 4096
     # name  offset  size
@@ -36,10 +58,13 @@ That prints:
 
 Both layouts have to give the same region size, and the same blocks with the same sizes, in any
 order, so a block can't be added, dropped or resized. A name is one word, a block has at least one
-byte, and `#` begins a comment. Lines have to end with LF or CR LF. Numbers go up to 2^56, in
-decimal or `0x` hex. A decimal number that's padded with zeros, such as `00000100`, is refused,
-since it might be hex from a linker map. `--scratch` is how many bytes outside the region may be
-used, and is 0 by default.
+byte, and `#` begins a comment. Lines have to end with LF or CR LF. `--scratch` is how many bytes
+outside the region may be used, and is 0 by default.
+
+Numbers go up to 2^56, in decimal or `0x` hex, both in a layout and in an option. A decimal number
+that's padded with zeros, such as `00000100`, is refused, since it might be hex from a linker map.
+But **hex with neither `0x` nor padding is read as decimal,** unless it has a letter and so is
+refused. If you write `1000` for `0x1000`, you get a verified program that copies the wrong bytes.
 
 List everything that has to be kept, even if it doesn't move. Any other byte counts as free, and may
 be overwritten.
@@ -54,8 +79,9 @@ has to run to its end. One that's interrupted can't be run again from the top, a
 unless it was planned with `--resumable`.
 
 The cost is the bytes copied: once for each byte that has to move, and once more if it's parked. No
-byte is parked twice, and none is parked while a block that has to move has no other in its way. One
-spare byte, in a gap or in scratch, is enough for any plan.
+byte is parked twice, and none is parked while a block that has to move has no other in its way. If
+there's no cycle, each block that moves takes exactly one copy, unless you give `--resumable` or
+`--max-copy`. One spare byte, in a gap or in scratch, is enough for any plan.
 
 | Exit code | Meaning |
 |-|-|
@@ -70,36 +96,6 @@ spare byte, in a gap or in scratch, is enough for any plan.
 With any code but 0, don't use what was printed. **After 102, ask for fewer steps:** raise or drop
 `--max-copy`, or allow more scratch. Otherwise use a machine with more memory, at about 100 bytes a
 step. Some systems kill the command instead, which a shell reports as 137.
-
-## How long a program is
-
-With up to 20 blocks and at least 256 bytes of scratch, a program that isn't resumable and has no
-copy limit has at most
-
-    10 × (blocks that move + bytes that move ÷ allowance)
-
-steps, however narrow the gaps and however odd the offsets. **That figure is tested on drawn
-layouts, and isn't proved.** If a first plan passes it, the command plans in ten other ways, which
-leave some scratch spare, and prints the shortest. It would do so even if that were over too, though
-no layout is known for which it is. A program needn't be the shortest there is.
-
-**A program can come right up to the figure,** since a first plan that keeps to it is printed. Of
-200,000 drawn layouts, none passed it, but some that gather many small blocks in front of a large
-one came within 1%. A search for layouts that are long however they're planned reached about 70%.
-
-Twenty shuffled blocks in 1 MB, with 256 bytes free and 4 KB of scratch, typically take about 700
-steps, and cost 1% more than the bytes that move. About one in a hundred costs over 5% more. Other
-layouts can cost far more: swapping two equal blocks in a full region parks all of one.
-
-There's no figure for more blocks or less scratch, so **look at the number of steps** there. With
-little or no scratch, a narrow gap can take a step for every byte or two, and a gigabyte moved that
-way uses up the machine's memory before anything is printed. Blocks that are aligned to N bytes, in
-offset and size, with a region and an allowance that are too, move at least N bytes a step, if
-any copy limit is aligned as well.
-
-Time and memory depend on the number of blocks and steps, and not on the region's size. A step takes
-a few microseconds and about 100 bytes, so shuffling 50 blocks in a full 1 GB region with 64 KB of
-scratch takes about a tenth of a second. A program that has to be planned again takes longer.
 
 ## Surviving a power cut
 
@@ -125,25 +121,8 @@ a listing without that line this way. It assumes that:
 
 A block that overlaps its target is now in its own way, though "obstructed by" names only others. It
 slides by its distance in each step, or is parked and unparked a part at a time. Parking wears the
-memory. So if no blocks obstruct each other in a cycle, a block takes at most its size ÷ its
-distance in steps, rounded up, and is parked only if that saves steps.
-
-*Room* is the allowance or the widest stretch that's free in both layouts, whichever is larger. If no
-blocks obstruct each other in a cycle, it's at least a quarter of the region's free bytes, wherever
-they lie, since a sliding block can be parked in any bytes that are free at the time. With up to 20
-blocks and room of 256 bytes or more, a resumable program has at most
-
-    20 × (blocks that move + bytes that move ÷ room)
-
-steps. **That's tested on drawn layouts too, and isn't proved.** A first plan that passes it is made
-again in the same way. Of 400,000 drawn layouts, none passed it, and some came within 1%. A search
-for layouts that are long however they're planned reached a little over half. So did layouts with no
-cycle whose free bytes were spread evenly between 20 blocks.
-
-The twenty shuffled blocks in 1 MB, with 4 KB of room, typically take about 750 steps, and cost 1%
-more than the bytes that move. About one in a hundred takes over 1,600 steps, and as many cost over
-12% more. A lone 1 MB block that slides by 4 bytes takes 512 steps with that room, and costs 2 MB.
-With no room it takes 262,144, so **look at the number of steps** if you have little.
+memory. So if no blocks obstruct each other in a cycle, a block is parked only if that saves steps,
+and with no copy limit it takes at most its size ÷ its distance in steps, rounded up.
 
 ### Getting the blocks back
 
@@ -191,10 +170,11 @@ number and is at least 1. With `--max-copy 4`, a block of 10 bytes that goes fro
     # scratch used: 0 bytes
     # verified on labeled memory
 
-A longer copy is done in parts: BYTES at a time, and then what's left. A `backward` copy's parts
-start from its highest bytes. Each part has the copy's kind, direction and comment, and counts as a
-step in the summary, for the recorder's count and for `--locate`. If no copy is too long, only the
-listing's first line changes. Aligned blocks still move in aligned steps, if BYTES is aligned too.
+A longer copy is done in parts: BYTES at a time, and then what's left. So a copy of N bytes takes
+N ÷ BYTES steps, rounded up. A `forward` copy's parts start from its lowest bytes, and a `backward`
+one's from its highest. Each part has the copy's kind, direction and comment, and counts as a step
+in the summary, for the recorder's count and for `--locate`. If no copy is too long, only the
+listing's first line changes.
 
 **If a write erases a whole page, a limit that's below the page's size, or isn't a multiple of it,
 is unsafe.** One page is then written in two steps or more. A power cut in a later one loses what an
@@ -206,20 +186,64 @@ page's size, and start the region and scratch on a page. Every step then writes 
 
 One kind of copy isn't always cut. In a resumable program, a sliding block's park goes in parts only
 if that still saves steps, and no block could move before the last part. Otherwise the block parks
-what one step can carry, or slides directly. So there a limit can change what's parked, and the cost.
+what one step can carry, or slides directly if that saves no steps either. So there a limit can
+change what's parked, and the cost.
 
-**A limit adds steps, and can take a block or a program past the figures above.** A copy of N bytes
-takes N ÷ BYTES steps, rounded up. Where one of the two figures for a whole program applies, add
+## How long a program is
 
-    3 × bytes that move ÷ BYTES
+With up to 20 blocks and at least 256 bytes of room, a program keeps to these figures, however
+narrow the gaps and however odd the offsets:
 
-to it. **That's tested on drawn layouts, and isn't proved or checked.** With a high limit, a program
-can come right up to that sum too. The twenty shuffled blocks in 1 MB typically take about 700 steps
-with a limit of 4096, 1,400 with 1024, and 4,500 with 256.
+| Program | The most steps |
+|-|-|
+| Plain | 10 × (blocks that move + bytes that move ÷ room) |
+| With `--resumable` | 20 × (blocks that move + bytes that move ÷ room) |
+| Either, with `--max-copy BYTES` | Its figure above + 3 × bytes that move ÷ BYTES |
 
-No limit makes a move impossible, but every step is held in memory while it's verified. So 1 MB a
-byte at a time takes a second, 1 GB in 64-byte steps takes 20 seconds and 1.4 GB, and 1 GB a byte at
-a time would need over 80 GB. With less, it stops with exit code 102.
+For a plain program, *room* is the scratch allowance. For a resumable one, it's the allowance or the
+widest stretch that's free in both layouts, whichever is larger. If that program's blocks form no
+cycle, its room is at least a quarter of the region's free bytes, wherever they lie, since a sliding
+block can be parked in any bytes that are free at the time.
+
+**The figures are tested on random layouts, and aren't proved.** If a first plan passes the plain or
+the resumable figure, the command plans in ten other ways and prints the shortest. It would do so
+with no warning even if that were over too, though no layout is known for which it is. The figure
+for a copy limit isn't checked as the command runs.
+
+**A program can come right up to its figure,** and needn't be the shortest there is. More scratch
+can even give a longer program, and some of it may go unused.
+
+Here is what's typical of a full shuffle of twenty blocks in 1 MB, with 256 bytes free and 4 KB of
+room:
+
+| Program | Steps | Cost, against the bytes that move | About one layout in a hundred |
+|-|-|-|-|
+| Plain | 700 | 1% more | Costs over 5% more |
+| With `--resumable` | 750 | 1% more | Costs over 12% more, and as many take over 1,600 steps |
+
+A copy limit of 4096 leaves that shuffle at about 700 steps. With 1024 it takes 1,400, and with 256
+it takes 4,500.
+
+**The 1% is only for a full shuffle, and other layouts can cost far more.** With three of the twenty
+blocks reordered, the worst of 200 resumable programs cost 70% more. Swapping two equal blocks in a
+full region parks all of one. In a resumable program, a lone 1 MB block that slides by 4 bytes
+through 4 KB of room takes 512 steps, and costs 2 MB.
+
+There's no figure for more blocks or less room, so **look at the number of steps** there. With no
+room, that slide takes 262,144. With little or no scratch, a narrow gap can take a step for every
+byte or two, and a gigabyte moved that way uses up the machine's memory before anything is printed.
+With a thousand shuffled blocks and little scratch, a listing can be longer than the region.
+
+Blocks that are aligned to N bytes, in offset and size, with a region and an allowance that are too,
+move in aligned steps of at least N bytes, if any copy limit is aligned as well.
+
+Time and memory depend on the number of blocks and steps, and not on the region's size. A step takes
+a few microseconds and about 100 bytes, so shuffling 50 blocks in a full 1 GB region with 64 KB of
+scratch takes about a tenth of a second. A program that has to be planned again takes longer.
+
+No copy limit makes a move impossible, but every step is held in memory while it's verified. So 1 MB
+a byte at a time takes a second, 1 GB in 64-byte steps takes 20 seconds and 1.4 GB, and 1 GB a byte
+at a time would need over 80 GB. With less, it stops with exit code 102.
 
 ## What's proved, and what isn't
 
@@ -292,3 +316,18 @@ these are only tested:
 The tests compare with a byte-by-byte model, on every arrangement of a few small blocks and on
 random ones. They read the listings back, and test/replay.py runs large ones on real bytes, with
 cuts if they're resumable.
+
+## Working on the code
+
+`stet prove` checks the proofs, and `stet test --scripts` runs the tests. NOTES.md has the rules
+that a change has to keep. In src/, main.stet reads two layouts into a migration, plans it, verifies
+the steps and prints the listing. The planner is in these modules:
+
+| Module | Its job |
+|-|-|
+| planner | Chooses among drafts of the plan. |
+| drafts | Makes one draft, by filling each free stretch of a target in turn. |
+| backlog, holes | Track what's left to move, and which free stretch comes next. |
+| parking | Tracks where bytes can be parked. |
+| slides | Moves a block that overlaps its target, in a resumable program. |
+| limits | Keeps the chosen draft to a copy limit. |
